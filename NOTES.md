@@ -1,0 +1,21 @@
+# Notes
+
+## Open questions about the spec
+- **May a customer take shoes back unrepaired, or have an agreed price corrected?** The spec has
+  neither, so there's no way to cancel a ticket or to edit an agreed repair.
+- **What if the customer says yes to an extra once the shoes are ready?** Shoes with work to do
+  aren't ready, so they go back to the shelf.
+- **May a customer change their answer?** A yes can be withdrawn until the work is done. A no is
+  final, though a cobbler can propose the extra again.
+- **How does someone who lost their code show that the shoes are theirs?** That's left to the clerk,
+  who has to write down what they checked.
+
+## Rules that must always hold
+1. My two shoes are always in the same place, and neither is ready until the work on both is done.
+2. I pay for the repairs that I agreed to and the extras that I approved, at the prices that I was
+   given. An extra that I declined or never answered costs me nothing.
+3. My shoes are released only when they're ready, and only against my current claim code.
+4. My claim code works once, even if two clerks enter it at the same moment.
+5. My ticket is never lost, and once I've collected my shoes, neither it nor my bill changes.
+6. Only counter staff can add to my bill, give out my code or release my shoes. Only cobblers can
+   say that the work is done.
