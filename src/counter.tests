@@ -1,0 +1,62 @@
+import server/scenarios { anonymous }
+import ./shop { brogues, clerk, cobbler, drop_off, quote, refusal, signed_in, with_shop }
+
+with scenarios
+
+test "a new ticket is on the shelf, with its agreed repairs" {
+  with_shop(() => {
+    opened = clerk().post("/tickets", brogues())
+    expect opened.status() == 201
+    expect opened.text_at("place") == "shelf" and opened.text_at("opened.by") == "ann"
+    expect opened.int_at("jobs.size") == 2 and opened.int_at("jobs.1.number") == 2
+    expect opened.text_at("jobs.1.work") == "new sole" and opened.json_at("jobs.1.price") == "18.00"
+  })
+}
+
+test "only counter staff open a ticket" {
+  with_shop(() => {
+    expect anonymous().post("/tickets", brogues()).status() == 401
+    expect signed_in("stranger").post("/tickets", brogues()).status() == 401
+    expect cobbler().post("/tickets", brogues()).status() == 403
+  })
+}
+
+test "a single shoe's ticket takes work on that shoe alone" {
+  with_shop(() => {
+    expect clerk().post("/tickets", drop_off("left", [quote("left", "heel", "5")])).status() == 201
+    for other in ["right", "pair"] {
+      reply = clerk().post("/tickets", drop_off("left", [quote(other, "heel", "5")]))
+      expect refusal(reply) == "400 shoe_not_on_ticket"
+    }
+  })
+}
+
+test "a ticket has 1 to 100 repairs" {
+  with_shop(() => {
+    heel = quote("pair", "heel", "5")
+    expect refusal(clerk().post("/tickets", drop_off("pair", []))) == "400 no_repairs"
+    expect clerk().post("/tickets", drop_off("pair", List.filled(100, heel))).status() == 201
+    expect refusal(clerk().post("/tickets", drop_off("pair", List.filled(101, heel))))
+      == "400 too_many_jobs"
+  })
+}
+
+test "a price is whole cents from 0 to a million, and a text has 1 to 500 bytes" {
+  with_shop(() => {
+    for (work, price, status) in [
+      ("heel", "0", 201),
+      ("heel", "1000000", 201),
+      ("heel", "-0.01", 400),
+      ("heel", "1000000.01", 400),
+      ("heel", "1.005", 400),
+      ("heel", "null", 400),
+      (" ", "5", 400),
+    ] {
+      reply = clerk().post("/tickets", drop_off("pair", [quote("pair", work, price)]))
+      expect reply.status() == status
+    }
+
+    too_long = drop_off("pair", [quote("pair", "a".repeat(501), "5")])
+    expect clerk().post("/tickets", too_long).text_at("field") == "repairs[0].work"
+  })
+}

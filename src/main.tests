@@ -1,0 +1,17 @@
+// Tests of the whole service, which find each route by themselves.
+import server/access_test { Customer }
+import server/request_search
+import server/scenarios
+import ./shop { brogues, clerk, cobbler, with_shop }
+
+with scenarios
+
+// The search replays these requests as other people, in other orders and with other values.
+fn set_up(_name: Str) -> Customer {
+  _ = clerk().post("/tickets", brogues())
+  Customer { people: [clerk(), cobbler()] }
+}
+
+test "no sequence of requests breaks a rule, panics or gets a 500" (seed: request_search.Seed) {
+  request_search.run(with_shop, seed, set_up)
+}

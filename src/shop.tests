@@ -1,0 +1,40 @@
+// What the scenes share: the real server on a simulated network, disk and clock, and its staff.
+import server/scenarios { Reply, TestClient, as_user }
+import ./main
+
+fn token(name: Str) -> Text { "{name}-0123456789abcdef" }
+
+pub fn with_shop(scene: fn()) {
+  staff = ["COUNTER_TOKENS=ann:{token("ann")},bo:{token("bo")}", "COBBLER_TOKENS=cy:{token("cy")}"]
+
+  scenarios.run(main.main, settings: staff, scene)
+}
+
+pub fn signed_in(name: Str) -> TestClient {
+  as_user(name).with_header("authorization", "Bearer {token(name)}")
+}
+
+pub fn clerk() -> TestClient { signed_in("ann") }
+pub fn cobbler() -> TestClient { signed_in("cy") }
+
+pub fn quote(shoes: Str, work: Str, price: Str) -> Text {
+  `{"shoes":"` + shoes + `","work":"` + work + `","price":` + price + "}"
+}
+
+pub fn drop_off(shoes: Str, repairs: [Text], customer: Str = "Dee Park") -> Text {
+  `{"customer":"`
+    + customer
+    + `","description":"brown brogues","shoes":"`
+    + shoes
+    + `","repairs":[`
+    + repairs.join(",")
+    + "]}"
+}
+
+// A pair with a job on each shoe, for 30.50 in all.
+pub fn brogues() -> Text {
+  drop_off("pair", [quote("left", "new heel", "12.50"), quote("right", "new sole", "18")])
+}
+
+// The status and the error's code, as in "409 not_ready".
+pub fn refusal(reply: Reply) -> Text { "{reply.status()} {reply.text_at("error")}" }
