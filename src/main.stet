@@ -6,10 +6,12 @@ import server/config
 import server/http
 import server/saved_state
 import ./counter
+import ./lookup
 import ./staff { Roster }
 import ./state { database }
 
 fn add_routes(edit router: http.Router<Text>) {
+  lookup.add_routes(edit router)
   counter.add_routes(edit router)
   router.health("/healthz", () => true)
 }

@@ -36,5 +36,12 @@ pub fn brogues() -> Text {
   drop_off("pair", [quote("left", "new heel", "12.50"), quote("right", "new sole", "18")])
 }
 
+// What the customer leaves with.
+pub data Slip { id: Text }
+
+pub fn Slip.path(self) -> Text { "/tickets/{@id}" }
+
+pub fn open(body: Str) -> Slip { Slip { id: clerk().post("/tickets", body).text_at("id") } }
+
 // The status and the error's code, as in "409 not_ready".
 pub fn refusal(reply: Reply) -> Text { "{reply.status()} {reply.text_at("error")}" }

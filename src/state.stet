@@ -1,9 +1,22 @@
 // The stored data, and the rules that every change to it has to keep.
+import unicode
 import server/saved_state { Tx }
 import server/store
 import ./ticket { Ticket }
 
-pub type State { pub tickets: store.Table<Text, Ticket> = store.Table() }
+pub data TicketIndexes { place: store.Index<Text>, customer: store.Index<Text> }
+
+pub TicketIndexes is store.Indexes<Text, Ticket> {
+  fn add_keys(edit self, _id: Text, ticket: Ticket) {
+    @place.add(ticket.place.name)
+    @customer.add(unicode.name_key(ticket.customer))
+  }
+}
+
+pub type State {
+  pub tickets: store.Table<Text, Ticket, store.InMemory, TicketIndexes> = store.Table(),
+}
+
 pub State is store.Tables
 
 pub const database = saved_state.Database<State>.new()

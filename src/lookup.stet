@@ -1,0 +1,48 @@
+// The routes that find tickets, which all staff may use.
+import error
+import json { Json }
+import unicode
+import server/http { Request, SignedIn }
+import server/verbs { Verbs }
+import ./replies { TicketReply }
+import ./state { database }
+import ./ticket { Place, Ticket, Words }
+
+pub fn add_routes(edit router: http.Router<Text>) {
+  router.read("GET /tickets", list)
+  router.read("GET /tickets/:id", show)
+}
+
+fn show(_: SignedIn<Text>, id: Str) -> TicketReply {
+  TicketReply.of(id, error.found(database.state().tickets.get(id)))
+}
+
+type PageSize = Int where 1 <= it <= 200
+data Search is http.Query { place: Place?, customer: Words?, from: Text = "", limit: PageSize = 50 }
+
+data TicketPage { tickets: List<TicketReply>, next: Text? }
+TicketPage is Json { writes_null = true }
+
+// Lists the oldest first, which is the order to work in.
+fn list(_: SignedIn<Text>, request: Request, search: Search) -> TicketPage {
+  database.read(request, state => {
+    page = match (search.customer, search.place) {
+      (some(name), _) => state.tickets
+        .all_with_key(it => it.customer, unicode.name_key(name))
+        .page(search.from, search.limit, (id, ticket) => search.item(id, ticket))
+      (none, some(place)) => state.tickets
+        .all_with_key(it => it.place, place.name)
+        .page(search.from, search.limit, (id, ticket) => search.item(id, ticket))
+      (none, none) =>
+        state.tickets.all().page(search.from, search.limit, (id, ticket) => search.item(id, ticket))
+    }
+
+    TicketPage { tickets: page.items, next: page.next }
+  })
+}
+
+// Returns none for a customer's ticket that's in another place than the one that was asked for.
+fn Search.item(self, id: Str, ticket: Ticket) -> TicketReply? {
+  if @place is some(place) and ticket.place != place { return none }
+  TicketReply.of(id, ticket)
+}
