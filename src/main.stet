@@ -9,10 +9,12 @@ import ./counter
 import ./lookup
 import ./staff { Roster }
 import ./state { database }
+import ./workshop
 
 fn add_routes(edit router: http.Router<Text>) {
   lookup.add_routes(edit router)
   counter.add_routes(edit router)
+  workshop.add_routes(edit router)
   router.health("/healthz", () => true)
 }
 

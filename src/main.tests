@@ -2,13 +2,17 @@
 import server/access_test { Customer }
 import server/request_search
 import server/scenarios
-import ./shop { brogues, clerk, cobbler, with_shop }
+import ./shop { brogues, clerk, cobbler, open, with_shop }
 
 with scenarios
 
 // The search replays these requests as other people, in other orders and with other values.
 fn set_up(_name: Str) -> Customer {
-  _ = clerk().post("/tickets", brogues())
+  path = open(brogues()).path()
+  for step in ["bench", "jobs/1/done", "jobs/2/done", "ready"] {
+    expect cobbler().post("{path}/{step}", "").status() == 200
+  }
+
   Customer { people: [clerk(), cobbler()] }
 }
 

@@ -2,9 +2,11 @@
 // ticket isn't sent by accident.
 import error
 import json { Json }
+import server/http { Response }
+import ./state { State }
 import ./ticket { Place, Price, Refusal, Shoes, Stamp, Ticket, max_jobs }
 
-pub data JobReply { number: Int, shoes: Shoes, work: Text, price: Price }
+pub data JobReply { number: Int, shoes: Shoes, work: Text, price: Price, done: Bool }
 
 pub data TicketReply is Json {
   id: Text,
@@ -25,6 +27,7 @@ pub fn TicketReply.of(id: Str, ticket: Ticket) -> TicketReply {
       shoes: quote.shoes,
       work: quote.work,
       price: quote.price,
+      done: job.is_done,
     })
   }
 
@@ -39,8 +42,29 @@ pub fn TicketReply.of(id: Str, ticket: Ticket) -> TicketReply {
   }
 }
 
-pub table refused(refusal: Refusal) -> error.Error {
-  :no_repairs         => error.bad_request("A ticket needs at least one repair.", code: "no_repairs")
-  :too_many_jobs      => error.bad_request("A ticket holds at most {max_jobs} jobs.", code: "too_many_jobs")
-  :shoe_not_on_ticket => error.bad_request("That shoe isn't on the ticket.", code: "shoe_not_on_ticket")
+// Changes one ticket, and replies with it as it then is.
+pub fn change_ticket(
+  edit state: State,
+  id: Str,
+  change: fn(edit Ticket) fails Refusal,
+) -> Response {
+  var ticket = error.found(state.tickets.get(id))
+  change(edit ticket) catch refusal { fail refused(refusal) }
+  state.tickets.put(id, ticket)
+  http.json_of(200, TicketReply.of(id, ticket))
+}
+
+pub fn refused(refusal: Refusal) -> error.Error {
+  (status, message) = explain(refusal)
+  error.new(status, message, code: "{refusal}")
+}
+
+table explain(refusal: Refusal) -> (u16, error.Sentence) {
+  :no_repairs         => (400, "A ticket needs at least one repair.")
+  :too_many_jobs      => (400, "A ticket holds at most {max_jobs} jobs.")
+  :shoe_not_on_ticket => (400, "That shoe isn't on the ticket.")
+  :no_such_job        => (404, "The ticket has no such job.")
+  :not_on_shelf       => (409, "The shoes aren't on the shelf.")
+  :not_on_bench       => (409, "The shoes aren't on the bench.")
+  :work_not_done      => (409, "There's still work to do on this ticket.")
 }

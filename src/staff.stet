@@ -40,3 +40,15 @@ pub Clerk is verbs.Caller<Text> {
     Clerk { caller: by }
   }
 }
+
+// A handler that takes a Cobbler runs only for cobblers.
+pub check Cobbler { pub caller: SignedIn<Text> }
+
+pub Cobbler is verbs.Caller<Text> {
+  checks = ["cobbler"]
+
+  fn admit(take by: SignedIn<Text>, _given: (), edit _tx: verbs.NoDatabase) -> Cobbler {
+    if by.role != cobbler_role { fail error.forbidden("Only cobblers may do that.") }
+    Cobbler { caller: by }
+  }
+}

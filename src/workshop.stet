@@ -1,0 +1,30 @@
+// The routes for cobblers.
+import server/http { Request, Response }
+import server/verbs { Verbs }
+import ./replies { change_ticket }
+import ./staff { Cobbler }
+import ./state { database }
+
+pub fn add_routes(edit router: http.Router<Text>) {
+  router.write("POST /tickets/:id/bench", move_to_bench)
+  router.write("POST /tickets/:id/jobs/:number/done", finish_job)
+  router.write("POST /tickets/:id/ready", move_to_ready)
+}
+
+fn move_to_bench(cobbler: Cobbler, request: Request, id: Str) -> Response {
+  database.write(request, cobbler.caller, (state, _) => {
+    change_ticket(edit state, id, ticket => ticket.move_to_bench())
+  })
+}
+
+fn finish_job(cobbler: Cobbler, request: Request, id: Str, number: Int) -> Response {
+  database.write(request, cobbler.caller, (state, _) => {
+    change_ticket(edit state, id, ticket => ticket.finish_job(number))
+  })
+}
+
+fn move_to_ready(cobbler: Cobbler, request: Request, id: Str) -> Response {
+  database.write(request, cobbler.caller, (state, _) => {
+    change_ticket(edit state, id, ticket => ticket.move_to_ready())
+  })
+}

@@ -1,0 +1,52 @@
+import server/scenarios
+import ./shop { brogues, clerk, cobbler, open, refusal, with_shop }
+
+with scenarios
+
+test "a pair isn't ready until the work on both shoes is done" {
+  with_shop(() => {
+    path = open(brogues()).path()
+    expect cobbler().post("{path}/bench", "").text_at("place") == "bench"
+    expect refusal(cobbler().post("{path}/ready", "")) == "409 work_not_done"
+
+    left_done = cobbler().post("{path}/jobs/1/done", "")
+    expect left_done.json_at("jobs.0.done") == "true"
+      and left_done.json_at("jobs.1.done") == "false"
+    expect refusal(cobbler().post("{path}/ready", "")) == "409 work_not_done"
+
+    expect cobbler().post("{path}/jobs/2/done", "").text_at("place") == "bench"
+    expect cobbler().post("{path}/ready", "").text_at("place") == "ready"
+    expect clerk().get("/tickets?place=ready").int_at("tickets.size") == 1
+    expect clerk().get("/tickets?place=shelf").int_at("tickets.size") == 0
+  })
+}
+
+test "shoes go from shelf to bench to ready, and are worked on only at the bench" {
+  with_shop(() => {
+    path = open(brogues()).path()
+    expect refusal(cobbler().post("{path}/ready", "")) == "409 not_on_bench"
+    expect refusal(cobbler().post("{path}/jobs/1/done", "")) == "409 not_on_bench"
+    expect cobbler().post("{path}/bench", "").status() == 200
+    expect refusal(cobbler().post("{path}/bench", "")) == "409 not_on_shelf"
+  })
+}
+
+test "a ticket or a job that doesn't exist gets 404" {
+  with_shop(() => {
+    path = open(brogues()).path()
+    expect cobbler().post("/tickets/nothing/bench", "").status() == 404
+    expect cobbler().post("{path}/bench", "").status() == 200
+    for number in [0, 3, -1, Int.min_value(), Int.max_value()] {
+      expect cobbler().post("{path}/jobs/{number}/done", "").status() == 404
+    }
+  })
+}
+
+test "counter staff can't do a cobbler's work" {
+  with_shop(() => {
+    path = open(brogues()).path()
+    for step in ["bench", "jobs/1/done", "ready"] {
+      expect clerk().post("{path}/{step}", "").status() == 403
+    }
+  })
+}
