@@ -8,11 +8,11 @@ with scenarios
 
 // The search replays these requests as other people, in other orders and with other values.
 fn set_up(_name: Str) -> Customer {
-  path = open(brogues()).path()
-  for step in ["bench", "jobs/1/done", "jobs/2/done", "ready"] {
-    expect cobbler().post("{path}/{step}", "").status() == 200
-  }
-
+  slip = open(brogues())
+  for _ in 0..3 { _ = slip.propose("left", "4") }
+  _ = slip.answer(3, "yes")
+  _ = slip.answer(4, "no")
+  slip.repair([1, 2, 3])
   Customer { people: [clerk(), cobbler()] }
 }
 

@@ -4,9 +4,16 @@ import error
 import json { Json }
 import server/http { Response }
 import ./state { State }
-import ./ticket { Place, Price, Refusal, Shoes, Stamp, Ticket, max_jobs }
+import ./ticket { Consent, Place, Price, Refusal, Shoes, Stamp, Ticket, max_jobs }
 
-pub data JobReply { number: Int, shoes: Shoes, work: Text, price: Price, done: Bool }
+pub data JobReply {
+  number: Int,
+  shoes: Shoes,
+  work: Text,
+  price: Price,
+  consent: Consent,
+  done: Bool,
+}
 
 pub data TicketReply is Json {
   id: Text,
@@ -27,6 +34,7 @@ pub fn TicketReply.of(id: Str, ticket: Ticket) -> TicketReply {
       shoes: quote.shoes,
       work: quote.work,
       price: quote.price,
+      consent: job.consent,
       done: job.is_done,
     })
   }
@@ -67,4 +75,9 @@ table explain(refusal: Refusal) -> (u16, error.Sentence) {
   :not_on_shelf       => (409, "The shoes aren't on the shelf.")
   :not_on_bench       => (409, "The shoes aren't on the bench.")
   :work_not_done      => (409, "There's still work to do on this ticket.")
+  :not_approved       => (409, "The customer hasn't approved that extra.")
+  :not_an_extra       => (409, "That repair was agreed at drop-off.")
+  :already_declined   => (409, "The customer has declined that extra. Propose it again.")
+  :work_already_done  => (409, "That extra was approved, and has been done.")
+  :ticket_closed      => (409, "The shoes have been collected.")
 }

@@ -1,4 +1,5 @@
 // What the scenes share: the real server on a simulated network, disk and clock, and its staff.
+import json
 import server/scenarios { Reply, TestClient, as_user }
 import ./main
 
@@ -42,6 +43,24 @@ pub data Slip { id: Text }
 pub fn Slip.path(self) -> Text { "/tickets/{@id}" }
 
 pub fn open(body: Str) -> Slip { Slip { id: clerk().post("/tickets", body).text_at("id") } }
+
+pub fn Slip.propose(self, shoes: Str, price: Str) -> Reply {
+  cobbler().post("{@path()}/extras", quote(shoes, "restitch", price))
+}
+
+pub fn Slip.answer(self, number: Int, answer: Str) -> Reply {
+  clerk().post("{@path()}/jobs/{number}/answer", json.object().put("answer", answer).finish())
+}
+
+// Takes the shoes to the bench, does these jobs, and marks the shoes ready.
+pub fn Slip.repair(self, jobs: [Int]) {
+  expect cobbler().post("{@path()}/bench", "").status() == 200
+  for number in jobs {
+    expect cobbler().post("{@path()}/jobs/{number}/done", "").status() == 200
+  }
+
+  expect cobbler().post("{@path()}/ready", "").text_at("place") == "ready"
+}
 
 // The status and the error's code, as in "409 not_ready".
 pub fn refusal(reply: Reply) -> Text { "{reply.status()} {reply.text_at("error")}" }

@@ -17,7 +17,17 @@ pub data Stamp is Json { by: Text, at: Moment }
 // A piece of work and its price. The price of work on a pair is for both shoes.
 pub data Quote is Json { shoes: Shoes, work: Words, price: Price }
 
-pub data Job { quote: Quote, is_done: Bool = false }
+// A repair is agreed at drop-off. The other three are for an extra.
+pub type Consent = agreed | unanswered | approved | declined
+pub type Answer = yes | no
+
+pub data Job { quote: Quote, consent: Consent, is_done: Bool = false }
+
+// Whether the customer has asked for this work.
+pub table Consent.is_given(self) -> Bool {
+  :agreed or :approved     => true
+  :unanswered or :declined => false
+}
 
 pub type Refusal =
   | no_repairs
@@ -27,6 +37,11 @@ pub type Refusal =
   | not_on_shelf
   | not_on_bench
   | work_not_done
+  | not_approved
+  | not_an_extra
+  | already_declined
+  | work_already_done
+  | ticket_closed
 
 // A ticket has one place and its shoes have none of their own, so a pair can't be split.
 pub type Ticket {
@@ -42,7 +57,11 @@ pub type Ticket {
   claim every job in @jobs { @shoes == :pair or job.quote.shoes == @shoes }
   // Neither shoe is ready, or leaves the shop, until the work on both is done.
   claim if @place is :ready | :collected {
-    every job in @jobs { job.is_done }
+    every job in @jobs { job.is_done or job.consent is :unanswered | :declined }
+  }
+  // No work is recorded as done unless the customer asked for it.
+  claim every job in @jobs {
+    if job.is_done { job.consent is :agreed | :approved }
   }
 
 pub Ticket is store.Row
@@ -60,7 +79,8 @@ pub fn Ticket.open(drop_off: DropOff, opened: Stamp) -> Ticket {
   if repairs.size > max_jobs { fail Refusal.too_many_jobs }
   if not repairs.all(quote => shoes.include(quote.shoes)) { fail Refusal.shoe_not_on_ticket }
 
-  Ticket { customer, description, shoes, opened, jobs: repairs.map(quote => Job { quote }) }
+  jobs = repairs.map(quote => Job { quote, consent: :agreed })
+  Ticket { customer, description, shoes, opened, jobs }
 }
 
 // Jobs are numbered from 1, and keep their numbers.
@@ -77,15 +97,56 @@ pub fn Ticket.move_to_bench(edit self) {
 pub fn Ticket.finish_job(edit self, number: Int) {
   index = @index_of(number)
   if @place != :bench { fail Refusal.not_on_bench }
+  if not @jobs[index].consent.is_given() { fail Refusal.not_approved }
   @jobs[index].is_done = true
 }
 
 pub fn Ticket.move_to_ready(edit self) {
-  // Nothing but unfinished work keeps shoes on the bench.
-  claim succeeds == (old @place == :bench and every job in old @jobs { job.is_done })
+  // Nothing but unfinished work keeps shoes on the bench. An extra that nobody answers doesn't.
+  claim succeeds
+    == (old @place == :bench
+      and every job in old @jobs { job.is_done or job.consent is :unanswered | :declined })
   claim if succeeds { @place == :ready }
 
   if @place != :bench { fail Refusal.not_on_bench }
-  if not @jobs.all(job => job.is_done) { fail Refusal.work_not_done }
+  if @jobs.any(job => job.consent.is_given() and not job.is_done) { fail Refusal.work_not_done }
   @place = :ready
+}
+
+pub fn Ticket.propose_extra(edit self, quote: Quote) {
+  claim if succeeds { @jobs == old @jobs + [Job { quote, consent: :unanswered }] }
+
+  if @place == :collected { fail Refusal.ticket_closed }
+  if not @shoes.include(quote.shoes) { fail Refusal.shoe_not_on_ticket }
+  if @jobs.size == max_jobs { fail Refusal.too_many_jobs }
+  @jobs.push(Job { quote, consent: :unanswered })
+}
+
+// A yes can be withdrawn until the work is done. A no is final, so a late or repeated yes can't
+// bring back a charge.
+pub fn Ticket.record_answer(edit self, number: Int, answer: Answer) {
+  claim if succeeds {
+    @jobs[number - 1].consent == if answer == :yes { :approved } else { :declined }
+  }
+
+  // An answer is about one extra alone.
+  claim @jobs.size == old @jobs.size
+  claim every index in 0..@jobs.size { index + 1 == number or @jobs[index] == (old @jobs)[index] }
+
+  index = @index_of(number)
+  Job { consent, is_done, .. } = @jobs[index]
+  if @place == :collected { fail Refusal.ticket_closed }
+  if consent == :agreed { fail Refusal.not_an_extra }
+
+  match answer {
+    :yes => {
+      if consent == :declined { fail Refusal.already_declined }
+      if @place == :ready and not is_done { @place = :shelf }  // There's more work to do.
+      @jobs[index].consent = :approved
+    }
+    :no => {
+      if is_done { fail Refusal.work_already_done }
+      @jobs[index].consent = :declined
+    }
+  }
 }

@@ -4,11 +4,13 @@ import server/verbs { Verbs }
 import ./replies { change_ticket }
 import ./staff { Cobbler }
 import ./state { database }
+import ./ticket { Quote }
 
 pub fn add_routes(edit router: http.Router<Text>) {
   router.write("POST /tickets/:id/bench", move_to_bench)
   router.write("POST /tickets/:id/jobs/:number/done", finish_job)
   router.write("POST /tickets/:id/ready", move_to_ready)
+  router.write("POST /tickets/:id/extras", propose_extra)
 }
 
 fn move_to_bench(cobbler: Cobbler, request: Request, id: Str) -> Response {
@@ -26,5 +28,11 @@ fn finish_job(cobbler: Cobbler, request: Request, id: Str, number: Int) -> Respo
 fn move_to_ready(cobbler: Cobbler, request: Request, id: Str) -> Response {
   database.write(request, cobbler.caller, (state, _) => {
     change_ticket(edit state, id, ticket => ticket.move_to_ready())
+  })
+}
+
+fn propose_extra(cobbler: Cobbler, request: Request, id: Str, quote: Quote) -> Response {
+  database.write(request, cobbler.caller, (state, _) => {
+    change_ticket(edit state, id, ticket => ticket.propose_extra(quote))
   })
 }
