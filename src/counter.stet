@@ -1,8 +1,10 @@
 // The routes for counter staff.
+import format
 import json { Json }
 import server/http { Created, Reply, Request, Response }
 import server/saved_state { Tx }
 import server/verbs { Verbs }
+import ./claim_code { ClaimCode }
 import ./replies { TicketReply, change_ticket, refused }
 import ./staff { Clerk }
 import ./state { database }
@@ -15,12 +17,27 @@ pub fn add_routes(edit router: http.Router<Text>) {
 
 fn stamp(tx: Tx) -> Stamp { Stamp { by: tx.user_id, at: tx.now } }
 
+data Slip is Json { claim_code: Text, ticket: format.Flat<TicketReply> }
+
+// This is the only time that a code is shown. The reply isn't kept for a repeat of the request,
+// since that would put the code on the disk.
+fn hand_over_slip(edit tx: Tx, code: ClaimCode, id: Str, ticket: Ticket) -> Response {
+  tx.mark_response_secret()
+  slip = Slip {
+    claim_code: code.printed(),
+    ticket: format.Flat { value: TicketReply.of(id, ticket) },
+  }
+
+  Created(slip).respond()
+}
+
 fn open_ticket(clerk: Clerk, request: Request, drop_off: DropOff) -> Response {
   database.write(request, clerk.caller, (state, tx) => {
     id = tx.new_id()
-    ticket = Ticket.open(drop_off, stamp(tx)) catch refusal { fail refused(refusal) }
+    code = ClaimCode.draw()
+    ticket = Ticket.open(drop_off, code.hash(), stamp(tx)) catch refusal { fail refused(refusal) }
     state.tickets.insert(id, ticket)
-    Created(TicketReply.of(id, ticket)).respond()
+    hand_over_slip(edit tx, code, id, ticket)
   })
 }
 

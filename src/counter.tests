@@ -1,4 +1,4 @@
-import server/scenarios { anonymous }
+import server/scenarios { anonymous, checkpoint, count_writes_containing }
 import ./shop { brogues, clerk, cobbler, drop_off, quote, refusal, signed_in, with_shop }
 
 with scenarios
@@ -58,5 +58,22 @@ test "a price is whole cents from 0 to a million, and a text has 1 to 500 bytes"
 
     too_long = drop_off("pair", [quote("pair", "a".repeat(501), "5")])
     expect clerk().post("/tickets", too_long).text_at("field") == "repairs[0].work"
+  })
+}
+
+test "a claim code is shown once, and never stored or logged" {
+  with_shop(() => {
+    since = checkpoint()
+    ann = clerk().with_header("idempotency-key", "first")
+    opened = ann.post("/tickets", brogues())
+    expect refusal(ann.post("/tickets", brogues())) == "409 already_done"
+
+    listed = cobbler().get("/tickets")
+    expect listed.int_at("tickets.size") == 1 and count_writes_containing("Dee Park") > 0
+    code = opened.text_at("claim_code")
+    for spelling in [code, code.replace("-", "")] {
+      expect not listed.contains(spelling) and not since.was_logged(spelling)
+      expect count_writes_containing(spelling) == 0
+    }
   })
 }

@@ -38,11 +38,14 @@ pub fn brogues() -> Text {
 }
 
 // What the customer leaves with.
-pub data Slip { id: Text }
+pub data Slip { id: Text, code: Text }
 
 pub fn Slip.path(self) -> Text { "/tickets/{@id}" }
 
-pub fn open(body: Str) -> Slip { Slip { id: clerk().post("/tickets", body).text_at("id") } }
+pub fn open(body: Str) -> Slip {
+  reply = clerk().post("/tickets", body)
+  Slip { id: reply.text_at("id"), code: reply.text_at("claim_code") }
+}
 
 pub fn Slip.propose(self, shoes: Str, price: Str) -> Reply {
   cobbler().post("{@path()}/extras", quote(shoes, "restitch", price))

@@ -2,14 +2,20 @@
 import unicode
 import server/saved_state { Tx }
 import server/store
+import ./claim_code { CodeHash }
 import ./ticket { Ticket }
 
-pub data TicketIndexes { place: store.Index<Text>, customer: store.Index<Text> }
+pub data TicketIndexes {
+  place: store.Index<Text>,
+  customer: store.Index<Text>,
+  code: store.Index<CodeHash>,
+}
 
 pub TicketIndexes is store.Indexes<Text, Ticket> {
   fn add_keys(edit self, _id: Text, ticket: Ticket) {
     @place.add(ticket.place.name)
     @customer.add(unicode.name_key(ticket.customer))
+    @code.add_unique(ticket.code_hash)
   }
 }
 

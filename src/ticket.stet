@@ -1,6 +1,7 @@
 // One ticket, and all that may happen to it. Nothing here knows about HTTP or the store.
 import json { Json }
 import server/store
+import ./claim_code { CodeHash }
 
 pub const max_jobs = 100
 
@@ -49,6 +50,7 @@ pub type Ticket {
   pub readonly description: Words,
   pub readonly shoes: Shoes,
   pub readonly opened: Stamp,
+  pub readonly code_hash: CodeHash,
   pub readonly jobs: List<Job>,
   pub readonly place: Place = :shelf,
 }
@@ -71,8 +73,8 @@ pub data DropOff is Json { customer: Words, description: Words, shoes: Shoes, re
 
 fn Shoes.include(self, other: Shoes) -> Bool { self == :pair or self == other }
 
-pub fn Ticket.open(drop_off: DropOff, opened: Stamp) -> Ticket {
-  claim if succeeds { result.place == :shelf }
+pub fn Ticket.open(drop_off: DropOff, code_hash: CodeHash, opened: Stamp) -> Ticket {
+  claim if succeeds { result.place == :shelf and result.code_hash == code_hash }
 
   DropOff { customer, description, shoes, repairs } = drop_off
   if repairs.is_empty() { fail Refusal.no_repairs }
@@ -80,7 +82,7 @@ pub fn Ticket.open(drop_off: DropOff, opened: Stamp) -> Ticket {
   if not repairs.all(quote => shoes.include(quote.shoes)) { fail Refusal.shoe_not_on_ticket }
 
   jobs = repairs.map(quote => Job { quote, consent: :agreed })
-  Ticket { customer, description, shoes, opened, jobs }
+  Ticket { customer, description, shoes, opened, code_hash, jobs }
 }
 
 // Jobs are numbered from 1, and keep their numbers.

@@ -1,0 +1,31 @@
+test "a code is read however it's typed" {
+  typed =
+    each("10AB-CDEF-GH23", "10abcdefgh23", " 10ab cdef gh23 ", "IOAB-CDEF-GH23", "loab-cdefgh23")
+  expect ClaimCode.read(typed)?.printed() == "10AB-CDEF-GH23"
+}
+
+test "what can't be a code is refused" {
+  typed = each(
+    "",
+    "10AB-CDEF-GH2",
+    "10AB-CDEF-GH234",
+    "10AB-CDEF-GH2U",
+    "10AB-CDEF-GHé",
+    "10AB-CDEF-GH23!",
+  )
+  expect ClaimCode.read(typed) is none
+}
+
+test "any text is read without a panic" (typed: Text) { _ = ClaimCode.read(typed) }
+
+test "new codes differ, use every symbol, and read back from the slip" {
+  var hashes = Set<CodeHash>(), seen = Set<u8>()
+  for _ in 0..1000 {
+    code = ClaimCode.draw()
+    expect ClaimCode.read(code.printed()) == code
+    hashes.add(code.hash())
+    seen.extend(code.symbols.bytes)
+  }
+
+  expect hashes.size == 1000 and seen.size == 32
+}
