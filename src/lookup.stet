@@ -4,6 +4,7 @@ import json { Json }
 import unicode
 import server/http { Request, SignedIn }
 import server/verbs { Verbs }
+import ./bill { Bill }
 import ./replies { TicketReply }
 import ./state { database }
 import ./ticket { Place, Ticket, Words }
@@ -11,10 +12,15 @@ import ./ticket { Place, Ticket, Words }
 pub fn add_routes(edit router: http.Router<Text>) {
   router.read("GET /tickets", list)
   router.read("GET /tickets/:id", show)
+  router.read("GET /tickets/:id/bill", show_bill)
 }
 
 fn show(_: SignedIn<Text>, id: Str) -> TicketReply {
   TicketReply.of(id, error.found(database.state().tickets.get(id)))
+}
+
+fn show_bill(_: SignedIn<Text>, id: Str) -> Bill {
+  Bill.of(id, error.found(database.state().tickets.get(id)))
 }
 
 type PageSize = Int where 1 <= it <= 200

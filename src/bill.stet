@@ -1,0 +1,27 @@
+// What a customer owes. A Bill is sent just as it's made here.
+import json { Json }
+import ./ticket { Money, Quote, Ticket }
+
+pub data Bill is Json {
+  ticket: Text,
+  customer: Text,
+  description: Text,
+  lines: List<Quote>,
+  total: Money,
+}
+
+pub fn Bill.of(id: Str, ticket: Ticket) -> Bill {
+  // It lists the agreed repairs and the approved extras, and nothing else.
+  claim result.lines
+    == ticket.jobs.filter(job => job.consent is :agreed | :approved).map(job => job.quote)
+  claim result.total == result.lines.sum(line => line.price)
+
+  // At pickup nobody pays for work that wasn't done, and no work that was done goes unpaid.
+  claim if ticket.place is :ready | :collected {
+    result.lines == ticket.jobs.filter(job => job.is_done).map(job => job.quote)
+  }
+
+  lines = ticket.jobs.filter(job => job.consent.is_given()).map(job => job.quote)
+  total = lines.sum(line => line.price)
+  Bill { ticket: id, customer: ticket.customer, description: ticket.description, lines, total }
+}
