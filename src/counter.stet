@@ -1,10 +1,12 @@
 // The routes for counter staff.
+import error
 import format
 import json { Json }
 import server/http { Created, Reply, Request, Response }
 import server/saved_state { Tx }
 import server/verbs { Verbs }
 import ./claim_code { ClaimCode }
+import ./pickup
 import ./replies { TicketReply, change_ticket, refused }
 import ./staff { Clerk }
 import ./state { database }
@@ -13,6 +15,7 @@ import ./ticket { Answer, DropOff, Stamp, Ticket }
 pub fn add_routes(edit router: http.Router<Text>) {
   router.write("POST /tickets", open_ticket)
   router.write("POST /tickets/:id/jobs/:number/answer", record_answer)
+  router.write("POST /pickups", pick_up)
 }
 
 fn stamp(tx: Tx) -> Stamp { Stamp { by: tx.user_id, at: tx.now } }
@@ -46,5 +49,20 @@ data Answered is Json { answer: Answer }
 fn record_answer(clerk: Clerk, request: Request, id: Str, number: Int, body: Answered) -> Response {
   database.write(request, clerk.caller, (state, _) => {
     change_ticket(edit state, id, ticket => ticket.record_answer(number, body.answer))
+  })
+}
+
+data Pickup is Json { code: Text }
+
+// The code is looked up and used in one change, and changes run one at a time. So of two clerks who
+// enter it at the same moment, the second finds it used.
+fn pick_up(clerk: Clerk, request: Request, body: Pickup) -> Response {
+  code = error.check_field("code", ClaimCode.read(body.code), "must be 12 letters and digits")
+  database.write(request, clerk.caller, (state, tx) => {
+    bill = pickup.release(edit state, code.hash(), stamp(tx)) catch refusal {
+      fail refused(refusal)
+    }
+
+    http.json_of(200, bill)
   })
 }

@@ -2,7 +2,7 @@
 import server/access_test { Customer }
 import server/request_search
 import server/scenarios
-import ./shop { brogues, clerk, cobbler, open, with_shop }
+import ./shop { brogues, clerk, cobbler, enter_code, open, with_shop }
 
 with scenarios
 
@@ -13,6 +13,7 @@ fn set_up(_name: Str) -> Customer {
   _ = slip.answer(3, "yes")
   _ = slip.answer(4, "no")
   slip.repair([1, 2, 3])
+  expect enter_code(clerk(), slip.code).status() == 200
   Customer { people: [clerk(), cobbler()] }
 }
 

@@ -23,6 +23,7 @@ pub data TicketReply is Json {
   place: Place,
   jobs: List<JobReply>,
   opened: Stamp,
+  collected: Stamp?,
 }
 
 pub fn TicketReply.of(id: Str, ticket: Ticket) -> TicketReply {
@@ -47,6 +48,7 @@ pub fn TicketReply.of(id: Str, ticket: Ticket) -> TicketReply {
     place: ticket.place,
     jobs,
     opened: ticket.opened,
+    collected: ticket.collected,
   }
 }
 
@@ -80,4 +82,7 @@ table explain(refusal: Refusal) -> (u16, error.Sentence) {
   :already_declined   => (409, "The customer has declined that extra. Propose it again.")
   :work_already_done  => (409, "That extra was approved, and has been done.")
   :ticket_closed      => (409, "The shoes have been collected.")
+  :unknown_code       => (404, "No ticket has that claim code.")
+  :code_used          => (409, "That claim code has been used.")
+  :not_ready          => (409, "The shoes aren't ready yet.")
 }

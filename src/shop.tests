@@ -65,5 +65,9 @@ pub fn Slip.repair(self, jobs: [Int]) {
   expect cobbler().post("{@path()}/ready", "").text_at("place") == "ready"
 }
 
+pub fn enter_code(client: TestClient, code: Str) -> Reply {
+  client.post("/pickups", json.object().put("code", code).finish())
+}
+
 // The status and the error's code, as in "409 not_ready".
 pub fn refusal(reply: Reply) -> Text { "{reply.status()} {reply.text_at("error")}" }

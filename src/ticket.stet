@@ -43,6 +43,9 @@ pub type Refusal =
   | already_declined
   | work_already_done
   | ticket_closed
+  | unknown_code
+  | code_used
+  | not_ready
 
 // A ticket has one place and its shoes have none of their own, so a pair can't be split.
 pub type Ticket {
@@ -53,7 +56,9 @@ pub type Ticket {
   pub readonly code_hash: CodeHash,
   pub readonly jobs: List<Job>,
   pub readonly place: Place = :shelf,
+  pub readonly collected: Stamp? = none,
 }
+  claim (@place == :collected) == (@collected is not none)
   claim @jobs.size <= max_jobs
   // There's no work on a shoe that the customer didn't bring.
   claim every job in @jobs { @shoes == :pair or job.quote.shoes == @shoes }
@@ -151,4 +156,13 @@ pub fn Ticket.record_answer(edit self, number: Int, answer: Answer) {
       @jobs[index].consent = :declined
     }
   }
+}
+
+pub fn Ticket.collect(edit self, stamp: Stamp) {
+  claim succeeds == (old @place == :ready)
+
+  if @place == :collected { fail Refusal.code_used }
+  if @place != :ready { fail Refusal.not_ready }
+  @place = :collected
+  @collected = stamp
 }

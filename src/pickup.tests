@@ -1,0 +1,113 @@
+import tasks
+import server/scenarios { power_loss, start }
+import ./shop {
+  Slip, brogues, clerk, cobbler, drop_off, enter_code, open, quote, refusal, signed_in, with_shop,
+}
+
+with scenarios
+
+fn ready_brogues() -> Slip {
+  slip = open(brogues())
+  slip.repair([1, 2])
+  slip
+}
+
+test "a code returns the bill and closes its own ticket" {
+  with_shop(() => {
+    other = ready_brogues()
+    slip = open(drop_off("right", [quote("right", "new heel", "9.99")]))
+    for price in ["5", "20", "300"] { _ = slip.propose("right", price) }
+    _ = slip.answer(2, "yes")
+    _ = slip.answer(3, "no")
+    slip.repair([1, 2])
+
+    bill = enter_code(clerk(), slip.code.lower_ascii().replace("-", " "))
+    expect bill.status() == 200 and bill.text_at("ticket") == slip.id
+    expect bill.json_at("total") == "14.99" and bill.int_at("lines.size") == 2
+
+    closed = clerk().get(slip.path())
+    expect closed.text_at("place") == "collected" and closed.text_at("collected.by") == "ann"
+    expect clerk().get(other.path()).text_at("place") == "ready"
+  })
+}
+
+test "a code entered too early is refused, and still works later" {
+  with_shop(() => {
+    slip = open(brogues())
+    expect refusal(enter_code(clerk(), slip.code)) == "409 not_ready"
+    _ = slip.propose("left", "4")
+    slip.repair([1, 2])
+    _ = slip.answer(3, "yes")
+    expect refusal(enter_code(clerk(), slip.code)) == "409 not_ready"
+    slip.repair([3])
+    expect enter_code(clerk(), slip.code).json_at("total") == "34.50"
+  })
+}
+
+test "a wrong code releases nothing, and nor does a cobbler" {
+  with_shop(() => {
+    slip = ready_brogues()
+    expect refusal(enter_code(clerk(), "0000-0000-0000")) == "404 unknown_code"
+    for typed in ["", slip.id, slip.code[1..]] {
+      expect enter_code(clerk(), typed).text_at("field") == "code"
+    }
+
+    expect enter_code(cobbler(), slip.code).status() == 403
+    expect clerk().get(slip.path()).text_at("place") == "ready"
+  })
+}
+
+test "a used code stays used after a power cut" {
+  with_shop(() => {
+    slip = ready_brogues()
+    expect enter_code(clerk(), slip.code).status() == 200
+    power_loss()
+    start([])
+    expect refusal(enter_code(clerk(), slip.code)) == "409 code_used"
+  })
+}
+
+test "when two clerks enter a code at the same moment, it works for just one" {
+  with_shop(() => {
+    slip = ready_brogues()
+    names = ["ann", "bo"]
+    replies =
+      simulate(only: [], () => tasks.map(names, name => enter_code(signed_in(name), slip.code)))
+    winner = replies.find_where(reply => reply.status() == 200) else panic("neither was served")
+    expect refusal(replies[1 - winner]) == "409 code_used"
+    expect clerk().get(slip.path()).text_at("collected.by") == names[winner]
+  })
+}
+
+// Each run has a different fault: a crash, a power cut, a full disk, a failed sync or a lost reply.
+test "whatever fails, one clerk gets the bill once both have retried" {
+  with_shop(() => {
+    slip = ready_brogues()
+    clerks = ["ann", "bo"].map(name => signed_in(name).with_header("idempotency-key", "pickup"))
+    firsts = simulate(() => tasks.map(clerks, each_clerk => enter_code(each_clerk, slip.code)))
+
+    retries = tasks.map(clerks, each_clerk => enter_code(each_clerk, slip.code))
+    winner = retries.find_where(reply => reply.status() == 200) else panic("neither was served")
+    expect retries[winner].json_at("total") == "30.50"
+    expect refusal(retries[1 - winner]) == "409 code_used"
+    expect firsts[1 - winner].end is not :status(200)
+  })
+}
+
+test "a closed ticket takes no more changes, and keeps its bill" {
+  with_shop(() => {
+    slip = ready_brogues()
+    _ = slip.propose("left", "4")
+    bill = enter_code(clerk(), slip.code)
+    for answer in ["yes", "no"] {
+      expect refusal(slip.answer(3, answer)) == "409 ticket_closed"
+    }
+
+    expect refusal(slip.propose("left", "4")) == "409 ticket_closed"
+    for step in ["bench", "jobs/1/done", "ready"] {
+      expect cobbler().post("{slip.path()}/{step}", "").status() == 409
+    }
+
+    expect clerk().get("{slip.path()}/bill").body == bill.body
+  })
+}
