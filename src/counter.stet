@@ -10,12 +10,13 @@ import ./pickup
 import ./replies { TicketReply, change_ticket, refused }
 import ./staff { Clerk }
 import ./state { database }
-import ./ticket { Answer, DropOff, Stamp, Ticket }
+import ./ticket { Answer, CodeReplacement, DropOff, Stamp, Ticket, Words }
 
 pub fn add_routes(edit router: http.Router<Text>) {
   router.write("POST /tickets", open_ticket)
   router.write("POST /tickets/:id/jobs/:number/answer", record_answer)
   router.write("POST /pickups", pick_up)
+  router.write("POST /tickets/:id/claim-code", replace_code)
 }
 
 fn stamp(tx: Tx) -> Stamp { Stamp { by: tx.user_id, at: tx.now } }
@@ -64,5 +65,18 @@ fn pick_up(clerk: Clerk, request: Request, body: Pickup) -> Response {
     }
 
     http.json_of(200, bill)
+  })
+}
+
+data LostCode is Json { identity_check: Words }
+
+fn replace_code(clerk: Clerk, request: Request, id: Str, body: LostCode) -> Response {
+  database.write(request, clerk.caller, (state, tx) => {
+    code = ClaimCode.draw()
+    replacement = CodeReplacement { stamp: stamp(tx), identity_check: body.identity_check }
+    var ticket = error.found(state.tickets.get(id))
+    ticket.replace_code(code.hash(), replacement) catch refusal { fail refused(refusal) }
+    state.tickets.put(id, ticket)
+    hand_over_slip(edit tx, code, id, ticket)
   })
 }

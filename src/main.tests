@@ -13,7 +13,8 @@ fn set_up(_name: Str) -> Customer {
   _ = slip.answer(3, "yes")
   _ = slip.answer(4, "no")
   slip.repair([1, 2, 3])
-  expect enter_code(clerk(), slip.code).status() == 200
+  code = slip.replace_code().text_at("claim_code")
+  expect enter_code(clerk(), code).status() == 200
   Customer { people: [clerk(), cobbler()] }
 }
 

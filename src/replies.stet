@@ -4,7 +4,7 @@ import error
 import json { Json }
 import server/http { Response }
 import ./state { State }
-import ./ticket { Consent, Place, Price, Refusal, Shoes, Stamp, Ticket, max_jobs }
+import ./ticket { CodeReplacement, Consent, Place, Price, Refusal, Shoes, Stamp, Ticket, max_jobs }
 
 pub data JobReply {
   number: Int,
@@ -24,6 +24,7 @@ pub data TicketReply is Json {
   jobs: List<JobReply>,
   opened: Stamp,
   collected: Stamp?,
+  code_replacements: List<CodeReplacement>,
 }
 
 pub fn TicketReply.of(id: Str, ticket: Ticket) -> TicketReply {
@@ -49,6 +50,7 @@ pub fn TicketReply.of(id: Str, ticket: Ticket) -> TicketReply {
     jobs,
     opened: ticket.opened,
     collected: ticket.collected,
+    code_replacements: ticket.code_replacements,
   }
 }
 
@@ -85,4 +87,5 @@ table explain(refusal: Refusal) -> (u16, error.Sentence) {
   :unknown_code       => (404, "No ticket has that claim code.")
   :code_used          => (409, "That claim code has been used.")
   :not_ready          => (409, "The shoes aren't ready yet.")
+  :too_many_codes     => (409, "This ticket's code has been replaced too many times.")
 }

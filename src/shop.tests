@@ -65,6 +65,10 @@ pub fn Slip.repair(self, jobs: [Int]) {
   expect cobbler().post("{@path()}/ready", "").text_at("place") == "ready"
 }
 
+pub fn Slip.replace_code(self) -> Reply {
+  clerk().post("{@path()}/claim-code", `{"identity_check":"driving license"}`)
+}
+
 pub fn enter_code(client: TestClient, code: Str) -> Reply {
   client.post("/pickups", json.object().put("code", code).finish())
 }

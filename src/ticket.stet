@@ -4,6 +4,7 @@ import server/store
 import ./claim_code { CodeHash }
 
 pub const max_jobs = 100
+pub const max_code_replacements = 100
 
 pub type Money = Decimal(2)
 pub type Price = Money where 0 <= it <= 1_000_000
@@ -30,6 +31,10 @@ pub table Consent.is_given(self) -> Bool {
   :unanswered or :declined => false
 }
 
+// A new code gets round the need for the old one, so the ticket keeps who gave it out, and how they
+// knew the customer.
+pub data CodeReplacement is Json { stamp: Stamp, identity_check: Words }
+
 pub type Refusal =
   | no_repairs
   | too_many_jobs
@@ -46,6 +51,7 @@ pub type Refusal =
   | unknown_code
   | code_used
   | not_ready
+  | too_many_codes
 
 // A ticket has one place and its shoes have none of their own, so a pair can't be split.
 pub type Ticket {
@@ -57,6 +63,7 @@ pub type Ticket {
   pub readonly jobs: List<Job>,
   pub readonly place: Place = :shelf,
   pub readonly collected: Stamp? = none,
+  pub readonly code_replacements: List<CodeReplacement> = [],
 }
   claim (@place == :collected) == (@collected is not none)
   claim @jobs.size <= max_jobs
@@ -165,4 +172,13 @@ pub fn Ticket.collect(edit self, stamp: Stamp) {
   if @place != :ready { fail Refusal.not_ready }
   @place = :collected
   @collected = stamp
+}
+
+pub fn Ticket.replace_code(edit self, code_hash: CodeHash, replacement: CodeReplacement) {
+  claim if succeeds { @code_hash == code_hash }
+
+  if @place == :collected { fail Refusal.ticket_closed }
+  if @code_replacements.size >= max_code_replacements { fail Refusal.too_many_codes }
+  @code_hash = code_hash
+  @code_replacements.push(replacement)
 }
