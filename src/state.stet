@@ -3,7 +3,8 @@ import unicode
 import server/saved_state { Tx }
 import server/store
 import ./claim_code { CodeHash }
-import ./ticket { Ticket }
+import ./staff { cobbler_role, counter_role }
+import ./ticket { Consent, Place, Quote, Ticket }
 
 pub data TicketIndexes {
   place: store.Index<Text>,
@@ -27,6 +28,8 @@ pub State is store.Tables
 
 pub const database = saved_state.Database<State>.new()
 
+// These run after every change, whichever route made it. They don't call the ticket's methods, so a
+// slip in one of those isn't in the rule too.
 pub State is saved_state.Stored {
   fn rules(before: State, after: State, edit tx: Tx) {
     State { tickets } = after  // A new table won't compile until it's listed here.
@@ -34,5 +37,69 @@ pub State is saved_state.Stored {
     none_is_lost = tickets.all_changes(before.tickets, (_, _, now) => now is not none)
     kept_none_is_lost = tx.keeps_rule("a ticket is never removed", none_is_lost)
     proved require kept_none_is_lost
+
+    closed_is_final = tickets.all_old_rows(before.tickets, was => was.place != :collected)
+    kept_closed_is_final = tx.keeps_rule("a closed ticket never changes", closed_is_final)
+    proved require kept_closed_is_final
+
+    in_order =
+      tickets.all_changes(before.tickets, (_, was, now) => may_move(was?.place, now?.place))
+    kept_in_order = tx.keeps_rule("shoes go from shelf to bench to ready to the customer", in_order)
+    proved require kept_in_order
+
+    terms_hold = tickets.all_changes(before.tickets, (_, was, now) => {
+      if was is some(earlier) and now is some(later) { keeps_terms(earlier, later) } else { true }
+    })
+
+    kept_terms_hold = tx.keeps_rule("the customer's terms don't change", terms_hold)
+    proved require kept_terms_hold
+
+    by_right_role = tickets.all_changes(before.tickets, (_, was, now) => {
+      (tx.role == counter_role or counter_facts(was) == counter_facts(now))
+        and (tx.role == cobbler_role or jobs_done(was) == jobs_done(now))
+    })
+
+    tx.guard_rule("each role does only its own work", by_right_role)
   }
+}
+
+fn may_move(from: Place?, to: Place?) -> Bool {
+  match (from, to) {
+    (none, some(:shelf))
+      | (some(:shelf), some(:bench))
+      | (some(:bench), some(:ready))
+      | (some(:ready), some(:collected))
+      | (some(:ready), some(:shelf)) => true  // That last one follows a late yes to an extra.
+    else => from == to
+  }
+}
+
+// No job is dropped or repriced, and one that's added has to wait for the customer's answer.
+fn keeps_terms(was: Ticket, now: Ticket) -> Bool {
+  now.shoes == was.shoes and now.jobs.size >= was.jobs.size and every index in 0..now.jobs.size {
+    job = now.jobs[index]
+    if index < was.jobs.size {
+      job.quote == was.jobs[index].quote and may_become(was.jobs[index].consent, job.consent)
+    } else {
+      job.consent == :unanswered
+    }
+  }
+}
+
+table may_become(was: Consent, now: Consent) -> Bool {
+  :unanswered | :approved or :declined => true
+  :approved   | :declined              => true
+  _           | _                      => was == now
+}
+
+// What only counter staff may change: the bill, the code, and whether the shoes have left.
+fn counter_facts(stored: Ticket?) -> (List<Quote>, CodeHash, Bool)? {
+  ticket = try stored
+  billed = ticket.jobs.filter(job => job.consent is :agreed | :approved).map(job => job.quote)
+  (billed, ticket.code_hash, ticket.place == :collected)
+}
+
+// Only cobblers may change this.
+fn jobs_done(stored: Ticket?) -> Int {
+  if stored is some(ticket) { ticket.jobs.count(job => job.is_done) } else { 0 }
 }

@@ -1,0 +1,87 @@
+// These tests break each rule in `State.rules` on purpose. The routes never do, so nothing else
+// would notice if a rule were weakened or removed.
+import ./ticket { CodeReplacement, DropOff, Price, Stamp }
+
+const stamp = Stamp { by: "ann", at: Moment.epoch() }
+
+fn heel(price: Price = 10) -> Quote { Quote { shoes: :left, work: "heel", price } }
+
+fn opened(repairs: [Quote] = [heel()]) -> Ticket {
+  drop_off = DropOff { customer: "Dee", description: "boots", shoes: :pair, repairs }
+  Ticket.open(drop_off, [0; 32], stamp)
+}
+
+type Stage = new | on_bench | proposed | approved | declined | done | ready | collected
+
+// The same ticket, once it has been through each stage up to this one.
+fn at(stage: Stage) -> Ticket {
+  var ticket = opened()
+  for step in Stage.all[..=Int(stage)] {
+    match step {
+      :new => {}
+      :on_bench => ticket.move_to_bench()
+      :proposed => ticket.propose_extra(heel())
+      :approved => ticket.record_answer(2, :yes)
+      :declined => ticket.record_answer(2, :no)
+      :done => ticket.finish_job(1)
+      :ready => ticket.move_to_ready()
+      :collected => ticket.collect(stamp)
+    }
+  }
+
+  ticket
+}
+
+// The name of the first rule that's broken when `role` makes this change to a ticket.
+fn broken(role: Int, was: Ticket?, now: Ticket?) -> Text? {
+  var before = State {}, tx = saved_state.fake_tx("ann", Moment.epoch(), role)
+  if was is some(ticket) { before.tickets.put("t", ticket) }
+  var after = copy before
+  if now is some(ticket) { after.tickets.put("t", ticket) } else { after.tickets.remove("t") }
+  saved_state.run_rules(before, after, edit tx)
+  "{try tx.broken_rule?.text()}"
+}
+
+test "a ticket is never removed" {
+  expect broken(counter_role, at(each(Stage.all)), none) == "a ticket is never removed"
+}
+
+test "a closed ticket never changes" {
+  expect broken(counter_role, at(:collected), at(:ready)) == "a closed ticket never changes"
+}
+
+test "shoes skip no place" {
+  (was, now) = each<(Ticket?, Ticket)>(
+    (none, at(:on_bench)),
+    (at(:new), at(:ready)),
+    (at(:done), at(:collected)),
+  )
+  expect broken(counter_role, was, now) == "shoes go from shelf to bench to ready to the customer"
+}
+
+test "nothing is repriced, dropped, slipped in or taken back from a no" {
+  (was, now) = each(
+    (opened([heel(10)]), opened([heel(11)])),
+    (opened([heel(), heel()]), opened([heel()])),
+    (opened([heel()]), opened([heel(), heel()])),
+    (at(:on_bench), at(:approved)),
+    (at(:declined), at(:approved)),
+  )
+  expect broken(counter_role, was, now) == "the customer's terms don't change"
+}
+
+test "each role does only its own work" {
+  var recoded = at(:new)
+  recoded.replace_code([1; 32], CodeReplacement { stamp, identity_check: "passport" })
+  (owner, was, now) = each<(Int, Ticket?, Ticket)>(
+    (counter_role, none, at(:new)),
+    (counter_role, at(:new), recoded),
+    (counter_role, at(:proposed), at(:approved)),
+    (counter_role, at(:ready), at(:collected)),
+    (cobbler_role, at(:declined), at(:done)),
+  )
+  for role in [0, counter_role, cobbler_role] {
+    expect broken(role, was, now)
+      == if role == owner { none } else { "each role does only its own work" }
+  }
+}
