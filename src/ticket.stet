@@ -88,6 +88,11 @@ fn Shoes.include(self, other: Shoes) -> Bool { self == :pair or self == other }
 pub fn Ticket.open(drop_off: DropOff, code_hash: CodeHash, opened: Stamp) -> Ticket {
   claim if succeeds { result.place == :shelf and result.code_hash == code_hash }
 
+  // Its jobs are the repairs as they were entered, and all are still to do.
+  claim if succeeds {
+    result.jobs == drop_off.repairs.map(quote => Job { quote, consent: :agreed, is_done: false })
+  }
+
   DropOff { customer, description, shoes, repairs } = drop_off
   if repairs.is_empty() { fail Refusal.no_repairs }
   if repairs.size > max_jobs { fail Refusal.too_many_jobs }
@@ -109,6 +114,10 @@ pub fn Ticket.move_to_bench(edit self) {
 }
 
 pub fn Ticket.finish_job(edit self, number: Int) {
+  // Finishing the work on one shoe doesn't finish any on the other.
+  claim @jobs.size == old @jobs.size
+  claim every index in 0..@jobs.size { index + 1 == number or @jobs[index] == (old @jobs)[index] }
+
   index = @index_of(number)
   if @place != :bench { fail Refusal.not_on_bench }
   if not @jobs[index].consent.is_given() { fail Refusal.not_approved }
