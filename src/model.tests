@@ -110,16 +110,26 @@ fn Visit.compare(edit self, step: Step) {
   expect clerk().get(@slip.path()).text_at("place") == @model.place
 }
 
-test "the service agrees with the model, and the shoes can always go home" (steps: [Step; 16]) {
+fn Visit.get_ready(edit self) {
+  for step in [Step.to_bench, Step.finish_all, Step.to_ready] { @compare(step) }
+}
+
+// Random steps seldom get as far as ready shoes, so the late ones start from there.
+test "the service agrees with the model, and the shoes can always go home" (
+  early: [Step; 12],
+  late: [Step; 8],
+) {
   set_time_limit(120s)
   with_shop(() => {
     slip = open(brogues())
     var visit = Visit { slip, latest_code: slip.code }
-    visit.compare(:propose)
-    for step in steps { visit.compare(step) }
+    for _ in 0..2 { visit.compare(:propose) }
+    for step in early { visit.compare(step) }
+    visit.get_ready()
+    for step in late { visit.compare(step) }
+    visit.get_ready()
+    for _ in 0..2 { visit.compare(:enter_latest_code) }
 
-    ending: List<Step> = [:to_bench, :finish_all, :to_ready, :enter_latest_code, :enter_latest_code]
-    for step in ending { visit.compare(step) }
     expect visit.model.place == "collected"
     expect clerk().get("{slip.path()}/bill").json_at("total") == visit.model.total()
   })
