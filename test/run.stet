@@ -1,0 +1,114 @@
+// Tries the built server on real sockets and files: the largest ticket, a race between many clerks,
+// a kill, and bad settings. It's run in an empty folder, with the program's path in PROGRAM, a free
+// port in PORT, and its address in URL.
+import exec
+import json { Json }
+import settings
+import tasks
+import web
+
+const clerk_token = "clerk-0123456789abcdef"
+const cobbler_token = "cobbler-0123456789abcdef"
+
+type Money = Decimal(2)
+
+data Quote { shoes: Text, work: Text, price: Int }
+data DropOff is Json { customer: Text, description: Text, shoes: Text, repairs: List<Quote> }
+data Slip is Json { id: Text, claim_code: Text }
+data Bill is Json { total: Money }
+data Listed { id: Text }
+data Page is Json { tickets: List<Listed>, next: Text? }
+
+fn launch(cobblers: Setting) -> exec.Child {
+  program = settings.program("PROGRAM") else panic("PROGRAM isn't set")
+  options = exec.Start {
+    output: :pipe,
+    overrides: exec.any_environment(),
+    settings: [
+      exec.EnvVar { name: "COUNTER_TOKENS", value: "ann:clerk-0123456789abcdef" },
+      exec.EnvVar { name: "COBBLER_TOKENS", value: cobblers },
+    ],
+  }
+
+  :started(server) = exec.start(program, options) else panic("the server didn't start")
+  server
+}
+
+// The server prints a line once it's listening.
+fn listens(server: exec.Child) -> Bool { Exec.stream(server, :output)?.next() is not none }
+
+fn start() -> exec.Child {
+  server = launch("cy:cobbler-0123456789abcdef")
+  if not listens(server) { panic("the server didn't start") }
+  server
+}
+
+// JSON takes six bytes for each byte of this text.
+fn longest_text() -> Text { "\u{1}".repeat(500) }
+
+fn largest_drop_off() -> DropOff {
+  repairs = List.filled(100, Quote { shoes: "pair", work: longest_text(), price: 1_000_000 })
+  DropOff { customer: longest_text(), description: longest_text(), shoes: "pair", repairs }
+}
+
+// Returns none if the code has been used.
+fn pick_up(clerk: web.Client, code: Str) -> Bill? {
+  body = json.object().put("code", code).finish()
+  :response(reply) = clerk.send("/pickups", web.Request { method: "POST", body: :json(body) })
+    else panic("the server didn't reply")
+  if reply.status == 409 and reply.body.contains("code_used") { return none }
+  json.decode<Bill>(reply.body)
+}
+
+// Returns how many tickets there are, reading the largest pages that can be asked for.
+fn count_tickets(clerk: web.Client) -> Int {
+  var count = 0, from = ""
+  loop {
+    page = clerk.get_json<Page>("/tickets?limit=200&from={from}")
+    count += page.tickets.size
+    from = page.next else return count
+  }
+}
+
+fn main() {
+  if listens(launch("cy:clerk-0123456789abcdef")) { panic("one token was given both roles") }
+
+  url = settings.url("URL") else panic("URL isn't set")
+  clerk = web.Client { site: web.site(url), auth: web.bearer_from_secret(copy clerk_token, url) }
+  cobbler = web.Client {
+    site: web.site(url),
+    auth: web.bearer_from_secret(copy cobbler_token, url),
+  }
+
+  var server = start()
+
+  slip = clerk.post_json<Slip>("/tickets", json.encode(largest_drop_off()))
+  _ = cobbler.request("/tickets/{slip.id}/bench", web.Request { method: "POST" })
+  for number in 1..=100 {
+    _ = cobbler.request("/tickets/{slip.id}/jobs/{number}/done", web.Request { method: "POST" })
+  }
+
+  _ = cobbler.request("/tickets/{slip.id}/ready", web.Request { method: "POST" })
+
+  var code = copy slip.claim_code
+  for _ in 0..100 {
+    check = json.object().put("identity_check", longest_text()).finish()
+    code = clerk.post_json<Slip>("/tickets/{slip.id}/claim-code", check).claim_code
+  }
+
+  bills = tasks.map_index(32, _ => pick_up(clerk, code)).filter_map(bill => bill)
+  if bills != [Bill { total: 100_000_000 }] { panic("the code worked {bills.size} times") }
+
+  _ = exec.stop(server, :kill, 0s)
+  server = start()
+  if pick_up(clerk, code) is not none { panic("the code worked again after a kill") }
+  if clerk.get_json<Bill>("/tickets/{slip.id}/bill") != bills[0] { panic("the bill changed") }
+
+  for _ in 0..200 {
+    _ = clerk.post_json<Slip>("/tickets", json.encode(largest_drop_off()))
+  }
+
+  if count_tickets(clerk) != 201 { panic("the list has lost or repeated a ticket") }
+
+  if exec.stop(server, :term, 10s) is not :exited(0) { panic("the server didn't stop cleanly") }
+}
