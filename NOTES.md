@@ -19,3 +19,15 @@
 5. My ticket is never lost, and once I've collected my shoes, neither it nor my bill changes.
 6. Only counter staff can add to my bill, give out my code or release my shoes. Only cobblers can
    say that the work is done.
+
+## Other rules
+- A cobbler marks each job done, and can only do so while the shoes are on the bench. That can't be
+  undone.
+- An extra can be proposed or answered at any time before pickup. An unanswered one doesn't hold the
+  shoes up.
+- Giving the same answer again, or marking a job done again at the bench, changes nothing.
+- A code that's entered before the shoes are ready is refused, and isn't used up.
+- A code can be typed in any case, with or without dashes and spaces. O counts as 0, and I and L as 1.
+- A ticket's code can be replaced 100 times. The ticket shows who did so, when, and what they checked.
+- A search by customer needs the whole name, in any case.
+- All staff see every ticket. Closed tickets are kept for good.

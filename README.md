@@ -1,3 +1,83 @@
 # Shoe repair tickets
 
-An HTTP service that tracks a shoe repair shop's work. SPEC.md describes it.
+An HTTP service for a shoe repair shop. It keeps pairs together, bills only approved work, and
+releases shoes against a one-time claim code.
+
+## Running it
+
+    stet build
+    export CLERK=$(openssl rand -hex 16) COBBLER=$(openssl rand -hex 16)
+    COUNTER_TOKENS=ann:$CLERK COBBLER_TOKENS=cy:$COBBLER tmp/main &
+
+| Setting | Meaning |
+|-|-|
+| `COUNTER_TOKENS`, `COBBLER_TOKENS` | The staff, as `name:token,name:token`. Both are required. Restart to add or remove someone. A person who does both jobs needs two tokens |
+| `DATA` | The folder for the tickets, `data` by default |
+| `HOST`, `PORT` | Where it listens, 127.0.0.1:8080 by default |
+| `HOSTS` | The names that it's called by, if other machines reach it. Put a TLS proxy in front then |
+
+One ticket, from drop-off to pickup:
+
+    clerk()   { curl -s -H "Authorization: Bearer $CLERK" "127.0.0.1:8080$@"; }
+    cobbler() { curl -s -H "Authorization: Bearer $COBBLER" -X POST "127.0.0.1:8080$@"; }
+
+    slip=$(clerk /tickets --json '{"customer": "Dee Park", "description": "brown brogues",
+      "shoes": "pair", "repairs": [{"shoes": "pair", "work": "new heels", "price": 24.50}]}')
+    id=$(echo "$slip" | jq -r .id) code=$(echo "$slip" | jq -r .claim_code)
+
+    cobbler /tickets/$id/bench
+    cobbler /tickets/$id/extras --json '{"shoes": "left", "work": "restitch", "price": 8}'
+    clerk /tickets/$id/jobs/2/answer --json '{"answer": "yes"}'
+    cobbler /tickets/$id/jobs/1/done
+    cobbler /tickets/$id/jobs/2/done
+    cobbler /tickets/$id/ready
+
+    clerk /pickups --json "{\"code\": \"$code\"}"    # the bill, with "total":32.50
+    clerk /pickups --json "{\"code\": \"$code\"}"    # 409 code_used
+
+## Routes
+
+| Route | Who | Body | Reply |
+|-|-|-|-|
+| `POST /tickets` | counter | `customer`, `description`, `shoes`, `repairs` | 201, the ticket and its `claim_code` |
+| `POST /tickets/:id/jobs/:number/answer` | counter | `answer`: `yes` or `no` | The ticket |
+| `POST /tickets/:id/claim-code` | counter | `identity_check`: how you know the customer | 201, the ticket and a new `claim_code`, which cancels the lost one |
+| `POST /pickups` | counter | `code` | The bill. The ticket is closed |
+| `POST /tickets/:id/bench` | cobbler | | The ticket |
+| `POST /tickets/:id/extras` | cobbler | `shoes`, `work`, `price` | The ticket |
+| `POST /tickets/:id/jobs/:number/done` | cobbler | | The ticket |
+| `POST /tickets/:id/ready` | cobbler | | The ticket |
+| `GET /tickets/:id` | all staff | | The ticket |
+| `GET /tickets/:id/bill` | all staff | | The bill so far, or the final one |
+| `GET /tickets?place=&customer=&limit=&from=` | all staff | | `tickets`, oldest first, and `next`, to pass as `from` |
+| `GET /healthz` | anyone | | 200 |
+
+- `shoes` is `left`, `right` or `pair`, and `place` is `shelf`, `bench`, `ready` or `collected`.
+- Repairs and extras are the ticket's `jobs`, numbered from 1. A job's `consent` is `agreed` for a
+  repair, and `unanswered`, `approved` or `declined` for an extra.
+- A ticket has 1 to 100 jobs, a price is 0 to 1,000,000 with at most two decimal places, and a text
+  has up to 500 bytes. A page has up to 200 tickets, and 50 by default.
+- A refusal looks like `{"error": "not_ready", "message": "The shoes aren't ready yet."}`.
+- A claim code is shown once, and only its hash is stored. If it's lost, find the ticket by
+  `customer` and replace the code.
+- To retry a write safely, send an `Idempotency-Key` header. A retried pickup then gets its bill
+  again. A retry of a request that made a code gets 409 `already_done`, so replace that code.
+
+## How sure it is
+
+**Proved,** trusting the library's store:
+- Shoes are never ready or collected while an agreed repair or an approved extra isn't marked done,
+  and they skip no place on the way. A pair can't be split, because a ticket has only one place.
+- A bill lists exactly the agreed repairs and the approved extras, and its total is their sum. At
+  pickup those are exactly the jobs that are marked done.
+- No job is dropped or repriced, every extra starts unanswered, and a declined one stays declined.
+- A pickup closes only a ready ticket whose code has the hash that was entered, and changes no other
+  ticket. It accepts such a ticket whenever the change can be saved, and refuses a used code.
+- A ticket is never removed, and a closed one never changes.
+
+**Checked on every write:** only counter staff change a bill or a code, or release shoes, and only
+cobblers mark a job done.
+
+**Only tested:** signing in and who may call each route; that each route passes on what it was sent;
+making, reading and hashing codes; lists; the limits; and that a code still works just once when
+clerks race, the server crashes or the disk fails.
