@@ -54,6 +54,13 @@ pub State is saved_state.Stored {
     kept_terms_hold = tx.keeps_rule("the customer's terms don't change", terms_hold)
     proved require kept_terms_hold
 
+    work_in_order = tickets.all_changes(before.tickets, (_, was, now) => {
+      if now is some(later) { may_mark_done(was, later) } else { true }
+    })
+
+    kept_work_in_order = tx.keeps_rule("a job is done at the bench, and stays done", work_in_order)
+    proved require kept_work_in_order
+
     by_right_role = tickets.all_changes(before.tickets, (_, was, now) => {
       (tx.role == counter_role or counter_facts(was) == counter_facts(now))
         and (tx.role == cobbler_role or jobs_done(was) == jobs_done(now))
@@ -90,6 +97,16 @@ table may_become(was: Consent, now: Consent) -> Bool {
   :unanswered | :approved or :declined => true
   :approved   | :declined              => true
   _           | _                      => was == now
+}
+
+fn may_mark_done(was: Ticket?, now: Ticket) -> Bool {
+  every index in 0..now.jobs.size {
+    if was is some(earlier) and index < earlier.jobs.size and earlier.jobs[index].is_done {
+      now.jobs[index].is_done
+    } else {
+      was?.place == :bench or not now.jobs[index].is_done
+    }
+  }
 }
 
 // What only counter staff may change: the bill, the code, and whether the shoes have left.

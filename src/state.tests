@@ -70,6 +70,23 @@ test "nothing is repriced, dropped, slipped in or taken back from a no" {
   expect broken(counter_role, was, now) == "the customer's terms don't change"
 }
 
+// A ticket with two repairs, which is on the bench with these jobs done.
+fn on_bench(done: [Int]) -> Ticket {
+  var ticket = opened([heel(), heel()])
+  ticket.move_to_bench()
+  for number in done { ticket.finish_job(number) }
+  ticket
+}
+
+test "no job is done away from the bench, undone, or swapped for another" {
+  (was, now) = each(
+    (opened([heel(), heel()]), on_bench([1])),
+    (on_bench([1]), on_bench([])),
+    (on_bench([1]), on_bench([2])),
+  )
+  expect broken(cobbler_role, was, now) == "a job is done at the bench, and stays done"
+}
+
 test "each role does only its own work" {
   var recoded = at(:new)
   recoded.replace_code([1; 32], CodeReplacement { stamp, identity_check: "passport" })
