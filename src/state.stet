@@ -47,10 +47,15 @@ pub State is saved_state.Stored {
     kept_in_order = tx.keeps_rule("shoes go from shelf to bench to ready to the customer", in_order)
     proved require kept_in_order
 
-    terms_hold = tickets.all_changes(before.tickets, (_, was, now) => {
-      if was is some(earlier) and now is some(later) { keeps_terms(earlier, later) } else { true }
+    stays_ready = all_edits(before, after, (was, now) => {
+      not (was.place == :ready and now.place == :shelf) or has_new_yes(was, now)
     })
 
+    kept_stays_ready =
+      tx.keeps_rule("ready shoes go back only after a yes to an extra", stays_ready)
+    proved require kept_stays_ready
+
+    terms_hold = all_edits(before, after, keeps_terms)
     kept_terms_hold = tx.keeps_rule("the customer's terms don't change", terms_hold)
     proved require kept_terms_hold
 
@@ -70,6 +75,13 @@ pub State is saved_state.Stored {
   }
 }
 
+// Whether `rule` holds for each ticket that was edited, as opposed to added or removed.
+fn all_edits(before: State, after: State, rule: fn(Ticket, Ticket) -> Bool) -> Bool {
+  after.tickets.all_changes(before.tickets, (_, was, now) => {
+    if was is some(earlier) and now is some(later) { rule(earlier, later) } else { true }
+  })
+}
+
 fn may_move(from: Place?, to: Place?) -> Bool {
   match (from, to) {
     (none, some(:shelf))
@@ -78,6 +90,12 @@ fn may_move(from: Place?, to: Place?) -> Bool {
       | (some(:ready), some(:collected))
       | (some(:ready), some(:shelf)) => true  // That last one follows a late yes to an extra.
     else => from == to
+  }
+}
+
+fn has_new_yes(was: Ticket, now: Ticket) -> Bool {
+  any index in 0..min(was.jobs.size, now.jobs.size) {
+    was.jobs[index].consent == :unanswered and now.jobs[index].consent == :approved
   }
 }
 

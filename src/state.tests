@@ -1,6 +1,6 @@
 // These tests break each rule in `State.rules` on purpose. The routes never do, so nothing else
 // would notice if a rule were weakened or removed.
-import ./ticket { CodeReplacement, DropOff, Price, Stamp }
+import ./ticket { Answer, CodeReplacement, DropOff, Price, Stamp }
 
 const stamp = Stamp { by: "ann", at: Moment.epoch() }
 
@@ -57,6 +57,31 @@ test "shoes skip no place" {
     (at(:done), at(:collected)),
   )
   expect broken(counter_role, was, now) == "shoes go from shelf to bench to ready to the customer"
+}
+
+// A ticket that's on the shelf with an extra, and has had these answers to it.
+fn with_extra(answers: [Answer]) -> Ticket {
+  var ticket = opened()
+  ticket.propose_extra(heel())
+  for answer in answers { ticket.record_answer(2, answer) }
+  ticket
+}
+
+fn Ticket.repaired(self, jobs: [Int]) -> Ticket {
+  var ticket = copy self
+  ticket.move_to_bench()
+  for number in jobs { ticket.finish_job(number) }
+  ticket.move_to_ready()
+  ticket
+}
+
+test "ready shoes don't go back for nothing, for a no, or for a yes that was given earlier" {
+  (was, now) = each(
+    (with_extra([]).repaired([1]), with_extra([])),
+    (with_extra([]).repaired([1]), with_extra([:no])),
+    (with_extra([:yes]).repaired([1, 2]), with_extra([:yes])),
+  )
+  expect broken(counter_role, was, now) == "ready shoes go back only after a yes to an extra"
 }
 
 test "nothing is repriced, dropped, slipped in or taken back from a no" {
