@@ -6,5 +6,7 @@ limits src/main.stet
   may read $BACKUP_SENT
   // `including` lets an operator link a subfolder to another disk, which they name in MORE_DATA.
   may edit ($DATA or data) including $MORE_DATA
+  // No route opts out of the proofs of the store's rules.
+  nobody may use saved_state.Tx.skip_proof
   // Shoes are released only by the function that looks up their claim code.
   only src/pickup may use src/ticket.Ticket.collect

@@ -4,7 +4,7 @@ import server/saved_state { Tx }
 import server/store
 import ./claim_code { CodeHash }
 import ./staff { cobbler_role, counter_role }
-import ./ticket { Consent, Place, Quote, Ticket }
+import ./ticket { Consent, Place, Quote, Stamp, Ticket }
 
 pub data TicketIndexes {
   place: store.Index<Text>,
@@ -41,6 +41,27 @@ pub State is saved_state.Stored {
     closed_is_final = tickets.all_old_rows(before.tickets, was => was.place != :collected)
     kept_closed_is_final = tx.keeps_rule("a closed ticket never changes", closed_is_final)
     proved require kept_closed_is_final
+
+    same_drop_off = all_edits(before, after, (was, now) => {
+      now.customer == was.customer
+        and now.description == was.description
+        and now.opened == was.opened
+    })
+
+    kept_same_drop_off = tx.keeps_rule("what was noted at drop-off never changes", same_drop_off)
+    proved require kept_same_drop_off
+
+    codes_on_record = all_edits(before, after, records_code_change)
+    kept_codes_on_record = tx.keeps_rule("every change of code stays on record", codes_on_record)
+    proved require kept_codes_on_record
+
+    stamp = Stamp { by: tx.user_id, at: tx.now }
+    truly_stamped = tickets.all_changes(before.tickets, (_, was, now) => {
+      if now is some(later) { has_true_stamps(was, later, stamp) } else { true }
+    })
+
+    kept_truly_stamped = tx.keeps_rule("a stamp says who made the change, and when", truly_stamped)
+    proved require kept_truly_stamped
 
     in_order =
       tickets.all_changes(before.tickets, (_, was, now) => may_move(was?.place, now?.place))
@@ -80,6 +101,23 @@ fn all_edits(before: State, after: State, rule: fn(Ticket, Ticket) -> Bool) -> B
   after.tickets.all_changes(before.tickets, (_, was, now) => {
     if was is some(earlier) and now is some(later) { rule(earlier, later) } else { true }
   })
+}
+
+// No entry is dropped or edited, and the code doesn't change without a new one.
+fn records_code_change(was: Ticket, now: Ticket) -> Bool {
+  count = was.code_replacements.size
+  now.code_replacements.first_items(count) == was.code_replacements
+    and (now.code_hash == was.code_hash or now.code_replacements.size > count)
+}
+
+// Whether each stamp that this change adds is `stamp`.
+fn has_true_stamps(was: Ticket?, now: Ticket, stamp: Stamp) -> Bool {
+  first_new = was?.code_replacements.size else 0
+  (was is not none or now.opened == stamp)
+    and (now.collected is none or now.collected == stamp)
+    and every index in first_new..now.code_replacements.size {
+      now.code_replacements[index].stamp == stamp
+    }
 }
 
 fn may_move(from: Place?, to: Place?) -> Bool {

@@ -1,15 +1,16 @@
 // These tests break each rule in `State.rules` on purpose. The routes never do, so nothing else
 // would notice if a rule were weakened or removed.
-import ./ticket { Answer, CodeReplacement, DropOff, Price, Stamp }
+import ./ticket { Answer, CodeReplacement, DropOff, Price, Words }
 
 const stamp = Stamp { by: "ann", at: Moment.epoch() }
 
 fn heel(price: Price = 10) -> Quote { Quote { shoes: :left, work: "heel", price } }
 
-fn opened(repairs: [Quote] = [heel()]) -> Ticket {
-  drop_off = DropOff { customer: "Dee", description: "boots", shoes: :pair, repairs }
-  Ticket.open(drop_off, [0; 32], stamp)
+fn boots(repairs: [Quote] = [heel()]) -> DropOff {
+  DropOff { customer: "Dee", description: "boots", shoes: :pair, repairs }
 }
+
+fn opened(repairs: [Quote] = [heel()]) -> Ticket { Ticket.open(boots(repairs), [0; 32], stamp) }
 
 type Stage = new | on_bench | proposed | approved | declined | done | ready | collected
 
@@ -48,6 +49,53 @@ test "a ticket is never removed" {
 
 test "a closed ticket never changes" {
   expect broken(counter_role, at(:collected), at(:ready)) == "a closed ticket never changes"
+}
+
+fn false_stamp() -> Stamp {
+  each(Stamp { ..stamp, by: "bo" }, Stamp { ..stamp, at: stamp.at + 1s })
+}
+
+test "the customer, the description and the opening stamp stay as they were" {
+  now = each(
+    Ticket.open(DropOff { ..boots(), customer: "Eve" }, [0; 32], stamp),
+    Ticket.open(DropOff { ..boots(), description: "clogs" }, [0; 32], stamp),
+    Ticket.open(boots(), [0; 32], false_stamp()),
+  )
+  expect broken(counter_role, opened(), now) == "what was noted at drop-off never changes"
+}
+
+// A new ticket whose code has been replaced once for each pair: by the hash that's filled with that
+// byte, after that check of the customer.
+fn recoded(replacements: [(u8, Words)], by: Stamp = stamp) -> Ticket {
+  var ticket = opened()
+  for (byte, identity_check) in replacements {
+    ticket.replace_code([byte; 32], CodeReplacement { stamp: by, identity_check })
+  }
+
+  ticket
+}
+
+test "no code is changed off the record, and no entry is dropped or rewritten" {
+  (was, now) = each(
+    (opened(), Ticket.open(boots(), [1; 32], stamp)),
+    (recoded([(1, "passport")]), recoded([(2, "passport")])),
+    (recoded([(0, "passport")]), opened()),
+    (recoded([(1, "none")]), recoded([(1, "passport")])),
+    (recoded([(1, "none")]), recoded([(1, "passport"), (2, "passport")])),
+  )
+  expect broken(counter_role, was, now) == "every change of code stays on record"
+}
+
+test "nothing is stamped with another's name or another time" {
+  forged = false_stamp()
+  var collected = at(:ready)
+  collected.collect(forged)
+  (was, now) = each<(Ticket?, Ticket)>(
+    (none, Ticket.open(boots(), [0; 32], forged)),
+    (opened(), recoded([(1, "passport")], by: forged)),
+    (at(:ready), collected),
+  )
+  expect broken(counter_role, was, now) == "a stamp says who made the change, and when"
 }
 
 test "shoes skip no place" {
@@ -113,11 +161,9 @@ test "no job is done away from the bench, undone, or swapped for another" {
 }
 
 test "each role does only its own work" {
-  var recoded = at(:new)
-  recoded.replace_code([1; 32], CodeReplacement { stamp, identity_check: "passport" })
   (owner, was, now) = each<(Int, Ticket?, Ticket)>(
     (counter_role, none, at(:new)),
-    (counter_role, at(:new), recoded),
+    (counter_role, at(:new), recoded([(1, "passport")])),
     (counter_role, at(:proposed), at(:approved)),
     (counter_role, at(:ready), at(:collected)),
     (cobbler_role, at(:declined), at(:done)),
