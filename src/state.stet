@@ -4,7 +4,7 @@ import server/saved_state { Tx }
 import server/store
 import ./claim_code { CodeHash }
 import ./staff { cobbler_role, counter_role }
-import ./ticket { Consent, Place, Quote, Stamp, Ticket }
+import ./ticket { Consent, Job, Place, Quote, Stamp, Ticket }
 
 pub data TicketIndexes {
   place: store.Index<Text>,
@@ -89,7 +89,7 @@ pub State is saved_state.Stored {
 
     by_right_role = tickets.all_changes(before.tickets, (_, was, now) => {
       (tx.role == counter_role or counter_facts(was) == counter_facts(now))
-        and (tx.role == cobbler_role or jobs_done(was) == jobs_done(now))
+        and (tx.role == cobbler_role or not is_cobblers_work(was, now))
     })
 
     tx.guard_rule("each role does only its own work", by_right_role)
@@ -165,14 +165,44 @@ fn may_mark_done(was: Ticket?, now: Ticket) -> Bool {
   }
 }
 
-// What only counter staff may change: the bill, the code, and whether the shoes have left.
-fn counter_facts(stored: Ticket?) -> (List<Quote>, CodeHash, Bool)? {
-  ticket = try stored
-  billed = ticket.jobs.filter(job => job.consent is :agreed | :approved).map(job => job.quote)
-  (billed, ticket.code_hash, ticket.place == :collected)
+// What only counter staff may change: the bill, the customer's answers, the code and its record,
+// and whether the shoes have left.
+data CounterFacts {
+  billed: List<Quote>,
+  approved: List<Int>,
+  declined: List<Int>,
+  code_hash: CodeHash,
+  replacement_count: Int,
+  has_left: Bool,
 }
 
-// Only cobblers may change this.
-fn jobs_done(stored: Ticket?) -> Int {
-  if stored is some(ticket) { ticket.jobs.count(job => job.is_done) } else { 0 }
+fn counter_facts(stored: Ticket?) -> CounterFacts? {
+  ticket = try stored
+  CounterFacts {
+    billed: ticket.jobs.filter(job => job.consent is :agreed | :approved).map(job => job.quote),
+    approved: jobs_where(stored, job => job.consent == :approved),
+    declined: jobs_where(stored, job => job.consent == :declined),
+    code_hash: ticket.code_hash,
+    replacement_count: ticket.code_replacements.size,
+    has_left: ticket.place == :collected,
+  }
+}
+
+// Only cobblers say which jobs are done, propose extras, and move shoes to the bench or to ready.
+fn is_cobblers_work(was: Ticket?, now: Ticket?) -> Bool {
+  jobs_where(was, job => job.is_done) != jobs_where(now, job => job.is_done)
+    or jobs_where(was, job => job.consent != :agreed)
+      != jobs_where(now, job => job.consent != :agreed)
+    or (now?.place != was?.place and now?.place is some(:bench | :ready))
+}
+
+// The positions of the ticket's jobs for which `passes` is true.
+fn jobs_where(stored: Ticket?, passes: fn(Job) -> Bool) -> List<Int> {
+  ticket = stored else return []
+  var positions = List<Int>()
+  for index, job in ticket.jobs {
+    if passes(job) { positions.push(index) }
+  }
+
+  positions
 }

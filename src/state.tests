@@ -160,16 +160,32 @@ test "no job is done away from the bench, undone, or swapped for another" {
   expect broken(cobbler_role, was, now) == "a job is done at the bench, and stays done"
 }
 
+fn Ticket.after_yes(self, number: Int) -> Ticket {
+  var ticket = copy self
+  ticket.record_answer(number, :yes)
+  ticket
+}
+
 test "each role does only its own work" {
   (owner, was, now) = each<(Int, Ticket?, Ticket)>(
     (counter_role, none, at(:new)),
     (counter_role, at(:new), recoded([(1, "passport")])),
     (counter_role, at(:proposed), at(:approved)),
+    (counter_role, at(:new), recoded([(0, "passport")])),
+    (counter_role, at(:approved), at(:declined)),
+    (counter_role, with_extra([]), with_extra([:no])),
+    (counter_role, with_extra([]).repaired([1]), with_extra([]).repaired([1]).after_yes(2)),
     (counter_role, at(:ready), at(:collected)),
+    (cobbler_role, at(:new), at(:on_bench)),
+    (cobbler_role, at(:on_bench), at(:proposed)),
     (cobbler_role, at(:declined), at(:done)),
+    (cobbler_role, at(:done), at(:ready)),
   )
   for role in [0, counter_role, cobbler_role] {
     expect broken(role, was, now)
       == if role == owner { none } else { "each role does only its own work" }
   }
 }
+
+// An earlier rule refuses this swap too, so `broken` wouldn't name the rule about roles.
+expect is_cobblers_work(on_bench([1]), on_bench([2]))
