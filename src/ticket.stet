@@ -86,7 +86,19 @@ pub data DropOff is Json { customer: Words, description: Words, shoes: Shoes, re
 fn Shoes.include(self, other: Shoes) -> Bool { self == :pair or self == other }
 
 pub fn Ticket.open(drop_off: DropOff, code_hash: CodeHash, opened: Stamp) -> Ticket {
+  claim succeeds
+    == (1 <= drop_off.repairs.size <= max_jobs and every quote in drop_off.repairs {
+      drop_off.shoes == :pair or quote.shoes == drop_off.shoes
+    })
+
   claim if succeeds { result.place == :shelf and result.code_hash == code_hash }
+  claim if succeeds {
+    result.customer == drop_off.customer
+      and result.description == drop_off.description
+      and result.shoes == drop_off.shoes
+      and result.opened == opened
+      and result.code_replacements.is_empty()
+  }
 
   // Its jobs are the repairs as they were entered, and all are still to do.
   claim if succeeds {
@@ -109,11 +121,25 @@ fn Ticket.index_of(self, number: Int) -> Int {
 }
 
 pub fn Ticket.move_to_bench(edit self) {
+  claim succeeds == (old @place == :shelf)
+  claim if succeeds { self == Ticket { ..old self, place: :bench } }
+
   if @place != :shelf { fail Refusal.not_on_shelf }
   @place = :bench
 }
 
 pub fn Ticket.finish_job(edit self, number: Int) {
+  // Any work that the customer asked for can be marked done at the bench, even a second time.
+  claim succeeds
+    == (old @place == :bench
+      and 1 <= number <= old @jobs.size
+      and (old @jobs)[number - 1].consent is :agreed | :approved)
+  claim if succeeds {
+    @jobs[number - 1] == Job { ..(old @jobs)[number - 1], is_done: true }
+  }
+
+  claim self == Ticket { ..old self, jobs: @jobs }
+
   // Finishing the work on one shoe doesn't finish any on the other.
   claim @jobs.size == old @jobs.size
   claim every index in 0..@jobs.size { index + 1 == number or @jobs[index] == (old @jobs)[index] }
@@ -129,7 +155,7 @@ pub fn Ticket.move_to_ready(edit self) {
   claim succeeds
     == (old @place == :bench
       and every job in old @jobs { job.is_done or job.consent is :unanswered | :declined })
-  claim if succeeds { @place == :ready }
+  claim if succeeds { self == Ticket { ..old self, place: :ready } }
 
   if @place != :bench { fail Refusal.not_on_bench }
   if @jobs.any(job => job.consent.is_given() and not job.is_done) { fail Refusal.work_not_done }
@@ -137,7 +163,12 @@ pub fn Ticket.move_to_ready(edit self) {
 }
 
 pub fn Ticket.propose_extra(edit self, quote: Quote) {
+  claim succeeds
+    == (old @place != :collected
+      and old @jobs.size < max_jobs
+      and (@shoes == :pair or quote.shoes == @shoes))
   claim if succeeds { @jobs == old @jobs + [Job { quote, consent: :unanswered }] }
+  claim self == Ticket { ..old self, jobs: @jobs }
 
   if @place == :collected { fail Refusal.ticket_closed }
   if not @shoes.include(quote.shoes) { fail Refusal.shoe_not_on_ticket }
@@ -148,9 +179,24 @@ pub fn Ticket.propose_extra(edit self, quote: Quote) {
 // A yes can be withdrawn until the work is done. A no is final, so a late or repeated yes can't
 // bring back a charge.
 pub fn Ticket.record_answer(edit self, number: Int, answer: Answer) {
+  claim succeeds
+    == (old @place != :collected
+      and 1 <= number <= old @jobs.size
+      and takes_answer((old @jobs)[number - 1], answer))
   claim if succeeds {
-    @jobs[number - 1].consent == if answer == :yes { :approved } else { :declined }
+    @jobs[number - 1] == Job {
+      ..(old @jobs)[number - 1],
+      consent: if answer == :yes { :approved } else { :declined },
+    }
   }
+
+  // Nothing else changes, except that a first yes sends ready shoes back to the shelf.
+  claim if succeeds {
+    is_first_yes = answer == :yes and (old @jobs)[number - 1].consent == :unanswered
+    @place == if old @place == :ready and is_first_yes { :shelf } else { old @place }
+  }
+
+  claim self == Ticket { ..old self, jobs: @jobs, place: @place }
 
   // An answer is about one extra alone.
   claim @jobs.size == old @jobs.size
@@ -174,8 +220,20 @@ pub fn Ticket.record_answer(edit self, number: Int, answer: Answer) {
   }
 }
 
+spec fn takes_answer(job: Job, answer: Answer) -> Bool {
+  match job.consent {
+    :agreed => false
+    :unanswered => true
+    :approved => answer == :yes or not job.is_done
+    :declined => answer == :no
+  }
+}
+
 pub fn Ticket.collect(edit self, stamp: Stamp) {
   claim succeeds == (old @place == :ready)
+  claim if succeeds {
+    self == Ticket { ..old self, place: :collected, collected: stamp }
+  }
 
   if @place == :collected { fail Refusal.code_used }
   if @place != :ready { fail Refusal.not_ready }
@@ -184,7 +242,11 @@ pub fn Ticket.collect(edit self, stamp: Stamp) {
 }
 
 pub fn Ticket.replace_code(edit self, code_hash: CodeHash, replacement: CodeReplacement) {
+  claim succeeds
+    == (old @place != :collected and old @code_replacements.size < max_code_replacements)
   claim if succeeds { @code_hash == code_hash }
+  claim if succeeds { @code_replacements == old @code_replacements + [replacement] }
+  claim self == Ticket { ..old self, code_hash: @code_hash, code_replacements: @code_replacements }
 
   if @place == :collected { fail Refusal.ticket_closed }
   if @code_replacements.size >= max_code_replacements { fail Refusal.too_many_codes }
