@@ -60,9 +60,7 @@ data Pickup is Json { code: Text }
 fn pick_up(clerk: Clerk, request: Request, body: Pickup) -> Response {
   code = error.check_field("code", ClaimCode.read(body.code), "must be 12 letters and digits")
   database.write(request, clerk.caller, (state, tx) => {
-    bill = pickup.release(edit state, code.hash(), stamp(tx)) catch refusal {
-      fail refused(refusal)
-    }
+    bill = pickup.release(edit state, code, stamp(tx)) catch refusal { fail refused(refusal) }
 
     http.json_of(200, bill)
   })

@@ -1,23 +1,20 @@
 // Releasing shoes against a claim code.
 import ./bill { Bill }
-import ./claim_code { CodeHash }
+import ./claim_code { ClaimCode }
 import ./state { State }
 import ./ticket { Refusal, Stamp }
 
-// Closes the ticket that has this code, and returns its bill.
-pub fn release(edit state: State, code_hash: CodeHash, stamp: Stamp) -> Bill {
+// Closes the ticket that has this code, and returns its bill. It takes the code and not its hash,
+// since any route could read a hash from the store, and release shoes with no code at all.
+pub fn release(edit state: State, code: ClaimCode, stamp: Stamp) -> Bill {
   // The shoes were ready, and this was their code. Their ticket is closed, and no other changes.
   claim if succeeds {
     (old state).tickets.row(result.ticket) is some(before)
       and before.place == :ready
-      and before.code_hash == code_hash
+      and before.code_hash == code.hash()
       and result == Bill.of(result.ticket, before)
-  }
-
-  claim if succeeds {
-    state.tickets.row(result.ticket) is some(after)
-      and after.place == :collected
-      and after.code_hash == code_hash
+      and state.tickets.row(result.ticket) is some(after)
+      and after.is_closed_from(before, stamp)
   }
 
   claim if succeeds {
@@ -27,22 +24,27 @@ pub fn release(edit state: State, code_hash: CodeHash, stamp: Stamp) -> Bill {
   // A code that has been used releases nothing.
   claim every id: Text {
     if (old state).tickets.row(id) is some(used)
-        and used.code_hash == code_hash
+        and used.code_hash == code.hash()
         and used.place == :collected {
       fails
     }
   }
 
+  // A wrong code always gets the same refusal, so it doesn't tell how close a guess was.
+  claim if every id: Text { (old state).tickets.row(id)?.code_hash != code.hash() } {
+    fails Refusal.unknown_code
+  }
+
   // The code of shoes that are ready is never refused.
   claim every id: Text {
     if (old state).tickets.row(id) is some(waiting)
-        and waiting.code_hash == code_hash
+        and waiting.code_hash == code.hash()
         and waiting.place == :ready {
       succeeds and result.ticket == id
     }
   }
 
-  (id, found) = state.tickets.find(it => it.code, code_hash) else fail Refusal.unknown_code
+  (id, found) = state.tickets.find(it => it.code, code.hash()) else fail Refusal.unknown_code
   var ticket = copy found
   ticket.collect(stamp)
   state.tickets.put(id, ticket)

@@ -229,11 +229,14 @@ spec fn takes_answer(job: Job, answer: Answer) -> Bool {
   }
 }
 
+// Whether this is `before` once it has been collected, with nothing else changed.
+pub spec fn Ticket.is_closed_from(self, before: Ticket, stamp: Stamp) -> Bool {
+  before.place == :ready and self == Ticket { ..before, place: :collected, collected: stamp }
+}
+
 pub fn Ticket.collect(edit self, stamp: Stamp) {
   claim succeeds == (old @place == :ready)
-  claim if succeeds {
-    self == Ticket { ..old self, place: :collected, collected: stamp }
-  }
+  claim if succeeds { @is_closed_from(old self, stamp) }
 
   if @place == :collected { fail Refusal.code_used }
   if @place != :ready { fail Refusal.not_ready }
