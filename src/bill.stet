@@ -11,6 +11,9 @@ pub data Bill is Json {
 }
 
 pub fn Bill.of(id: Str, ticket: Ticket) -> Bill {
+  claim result.ticket == id and result.customer == ticket.customer
+  claim result.description == ticket.description
+
   // It lists the agreed repairs and the approved extras, and nothing else.
   claim result.lines
     == ticket.jobs.filter(job => job.consent is :agreed | :approved).map(job => job.quote)

@@ -4,7 +4,9 @@ import error
 import json { Json }
 import server/http { Response }
 import ./state { State }
-import ./ticket { CodeReplacement, Consent, Place, Price, Refusal, Shoes, Stamp, Ticket, max_jobs }
+import ./ticket {
+  CodeReplacement, Consent, Job, Place, Price, Refusal, Shoes, Stamp, Ticket, max_jobs,
+}
 
 pub data JobReply {
   number: Int,
@@ -28,6 +30,11 @@ pub data TicketReply is Json {
 }
 
 pub fn TicketReply.of(id: Str, ticket: Ticket) -> TicketReply {
+  claim result.id == id and result.place == ticket.place and result.jobs.size == ticket.jobs.size
+
+  // The price that a clerk reads out is the one that's billed, under the number that answers it.
+  claim every index, job in ticket.jobs { shows_job(result.jobs[index], index + 1, job) }
+
   var jobs = List<JobReply>()
   for index, job in ticket.jobs {
     quote = job.quote
@@ -54,12 +61,27 @@ pub fn TicketReply.of(id: Str, ticket: Ticket) -> TicketReply {
   }
 }
 
+spec fn shows_job(shown: JobReply, number: Int, job: Job) -> Bool {
+  shown.number == number
+    and shown.shoes == job.quote.shoes
+    and shown.work == job.quote.work
+    and shown.price == job.quote.price
+    and shown.consent == job.consent
+    and shown.done == job.is_done
+}
+
 // Changes one ticket, and replies with it as it then is.
 pub fn change_ticket(
   edit state: State,
   id: Str,
   change: fn(edit Ticket) fails Refusal,
 ) -> Response {
+  claim if succeeds { state.tickets.differs_only_at((old state).tickets, id) }
+  claim if succeeds {
+    state.tickets.row(id) is some(saved)
+      and identical(result, http.json_of(200, TicketReply.of(id, saved)))
+  }
+
   var ticket = error.found(state.tickets.get(id))
   change(edit ticket) catch refusal { fail refused(refusal) }
   state.tickets.put(id, ticket)
