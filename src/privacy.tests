@@ -1,0 +1,60 @@
+// A claim code is the shop's one secret. These tests look for it wherever it mustn't be.
+import server/scenarios {
+  Checkpoint, Reply, TestClient, anonymous, checkpoint, count_writes_containing, send_sigterm,
+  start,
+}
+import ./shop { brogues, clerk, cobbler, enter_code, open, refusal, with_shop }
+
+with scenarios
+
+// A write that has a key is stored along with its reply, which is the likeliest way to the disk.
+fn with_key(key: Str) -> TestClient { clerk().with_header("idempotency-key", key) }
+
+fn spellings(code: Str) -> List<Text> {
+  [code, code.lower_ascii()].flat_map(cased => ["-", " ", ""].map(gap => cased.replace("-", gap)))
+}
+
+fn expect_no_trace(since: Checkpoint, code: Str) {
+  // A stop may write a snapshot. The first expect shows that both searches can find a text.
+  send_sigterm()
+  start([])
+  expect count_writes_containing("Dee Park") > 0 and since.was_logged("/tickets")
+
+  for spelling in spellings(code) {
+    expect count_writes_containing(spelling) == 0 and not since.was_logged(spelling)
+  }
+}
+
+test "a replacement code is shown once, and never stored or logged" {
+  with_shop(() => {
+    since = checkpoint()
+    path = "{open(brogues()).path()}/claim-code"
+    body = `{"identity_check":"passport"}`
+    code = with_key("lost").post(path, body).text_at("claim_code")
+    expect refusal(with_key("lost").post(path, body)) == "409 already_done"
+    expect_no_trace(since, code)
+  })
+}
+
+test "a code that's typed at pickup is never stored, logged or sent back, whatever comes of it" {
+  spelling = each(0..6)
+  with_shop(() => {
+    since = checkpoint()
+    slip = open(brogues())
+    typed = spellings(slip.code)[spelling]
+    var replies: List<Reply> = [
+      enter_code(with_key("early"), typed),
+      enter_code(with_key("mistyped"), "{typed}!"),
+      with_key("malformed").post("/pickups", `{"code":"` + typed),
+      enter_code(cobbler(), typed),
+      enter_code(anonymous(), typed),
+    ]
+
+    slip.repair([1, 2])
+    for key in ["pickup", "pickup", "again"] { replies.push(enter_code(with_key(key), typed)) }
+
+    expect replies.map(reply => reply.status()) == [409, 400, 400, 403, 401, 200, 200, 409]
+    expect not replies.any(reply => reply.contains(typed))
+    expect_no_trace(since, slip.code)
+  })
+}
