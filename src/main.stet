@@ -24,8 +24,9 @@ fn main() {
   port = settings.port("PORT") else 8080
   roster = Roster.from_settings()
 
-  // The largest ticket fits in this body, even if JSON escapes every byte of its text.
-  http_config = http.Config { max_body: 512 << 10, logged_params: ["id"] }
+  // The largest ticket fits in this body, even if JSON escapes every byte of its text. No path is
+  // in `logged_params`, since a clerk might put a claim code where the ticket's id goes.
+  http_config = http.Config { max_body: 512 << 10 }
 
   // Check the settings first, since opening the data may upgrade it, and that can't be undone.
   http_config.validate(host)

@@ -3,7 +3,7 @@ import server/scenarios {
   Checkpoint, Reply, TestClient, anonymous, checkpoint, count_writes_containing, send_sigterm,
   start,
 }
-import ./shop { brogues, clerk, cobbler, enter_code, open, refusal, with_shop }
+import ./shop { Slip, brogues, clerk, cobbler, enter_code, open, refusal, with_shop }
 
 with scenarios
 
@@ -55,6 +55,29 @@ test "a code that's typed at pickup is never stored, logged or sent back, whatev
 
     expect replies.map(reply => reply.status()) == [409, 400, 400, 403, 401, 200, 200, 409]
     expect not replies.any(reply => reply.contains(typed))
+    expect_no_trace(since, slip.code)
+  })
+}
+
+test "a code that's mistaken for its ticket's id isn't logged, though a changed ticket's id is" {
+  with_shop(() => {
+    slip = open(brogues())
+    since = checkpoint()
+    mistaken = Slip { ..slip, id: slip.code }
+    for reply in [
+      clerk().get(mistaken.path()),
+      mistaken.propose("left", "4"),
+      mistaken.answer(3, "yes"),
+      mistaken.replace_code(),
+    ] {
+      expect reply.status() == 404
+    }
+
+    expect clerk().post("{mistaken.path()}/bench", "").status() == 403
+    expect clerk().get("/tickets?customer={slip.code}").int_at("tickets.size") == 0
+
+    slip.repair([1, 2])
+    expect since.log_lines().any(line => line.contains(slip.id) and line.contains("cy"))
     expect_no_trace(since, slip.code)
   })
 }

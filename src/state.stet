@@ -28,9 +28,17 @@ pub State is store.Tables
 
 pub const database = saved_state.Database<State>.new()
 
-// These run after every change, whichever route made it. They don't call the ticket's methods, so a
-// slip in one of those isn't in the rule too.
 pub State is saved_state.Stored {
+  // The library logs who called which route, and this adds which ticket they changed.
+  fn add_to_change(before: State, edit after: State, edit tx: Tx) {
+    _ = after.tickets.all_changes(before.tickets, (id, _, _) => {
+      tx.log_after_commit("audit: changed ticket {id} caller {tx.user_id}")
+      true
+    })
+  }
+
+  // These run after every change, whichever route made it. They don't call the ticket's methods, so
+  // a slip in one of those isn't in the rule too.
   fn rules(before: State, after: State, edit tx: Tx) {
     State { tickets } = after  // A new table won't compile until it's listed here.
 
