@@ -7,7 +7,7 @@ import server/saved_state { Tx }
 import server/verbs { Verbs }
 import ./claim_code { ClaimCode }
 import ./pickup
-import ./replies { TicketReply, change_ticket, refused }
+import ./replies { TicketReply, change_ticket, refused, save_change }
 import ./staff { Clerk }
 import ./state { database }
 import ./ticket { Answer, CodeReplacement, DropOff, Stamp, Ticket, Words }
@@ -25,13 +25,9 @@ data Slip is Json { claim_code: Text, ticket: format.Flat<TicketReply> }
 
 // This is the only time that a code is shown. The reply isn't kept for a repeat of the request,
 // since that would put the code on the disk.
-fn hand_over_slip(edit tx: Tx, code: ClaimCode, id: Str, ticket: Ticket) -> Response {
+fn hand_over_slip(edit tx: Tx, code: ClaimCode, ticket: TicketReply) -> Response {
   tx.mark_response_secret()
-  slip = Slip {
-    claim_code: code.printed(),
-    ticket: format.Flat { value: TicketReply.of(id, ticket) },
-  }
-
+  slip = Slip { claim_code: code.printed(), ticket: format.Flat { value: ticket } }
   Created(slip).respond()
 }
 
@@ -41,7 +37,7 @@ fn open_ticket(clerk: Clerk, request: Request, drop_off: DropOff) -> Response {
     code = ClaimCode.draw()
     ticket = Ticket.open(drop_off, code.hash(), stamp(tx)) catch refusal { fail refused(refusal) }
     state.tickets.insert(id, ticket)
-    hand_over_slip(edit tx, code, id, ticket)
+    hand_over_slip(edit tx, code, TicketReply.of(id, ticket))
   })
 }
 
@@ -72,9 +68,7 @@ fn replace_code(clerk: Clerk, request: Request, id: Str, body: LostCode) -> Resp
   database.write(request, clerk.caller, (state, tx) => {
     code = ClaimCode.draw()
     replacement = CodeReplacement { stamp: stamp(tx), identity_check: body.identity_check }
-    var ticket = error.found(state.tickets.get(id))
-    ticket.replace_code(code.hash(), replacement) catch refusal { fail refused(refusal) }
-    state.tickets.put(id, ticket)
-    hand_over_slip(edit tx, code, id, ticket)
+    changed = save_change(edit state, id, ticket => ticket.replace_code(code.hash(), replacement))
+    hand_over_slip(edit tx, code, changed)
   })
 }

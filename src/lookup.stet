@@ -1,11 +1,10 @@
 // The routes that find tickets, which all staff may use.
-import error
 import json { Json }
 import unicode
 import server/http { Request, SignedIn }
 import server/verbs { Verbs }
 import ./bill { Bill }
-import ./replies { TicketReply }
+import ./replies { TicketReply, bill_reply, ticket_reply }
 import ./state { database }
 import ./ticket { Place, Ticket, Words }
 
@@ -15,13 +14,9 @@ pub fn add_routes(edit router: http.Router<Text>) {
   router.read("GET /tickets/:id/bill", show_bill)
 }
 
-fn show(_: SignedIn<Text>, id: Str) -> TicketReply {
-  TicketReply.of(id, error.found(database.state().tickets.get(id)))
-}
+fn show(_: SignedIn<Text>, id: Str) -> TicketReply { ticket_reply(database.state(), id) }
 
-fn show_bill(_: SignedIn<Text>, id: Str) -> Bill {
-  Bill.of(id, error.found(database.state().tickets.get(id)))
-}
+fn show_bill(_: SignedIn<Text>, id: Str) -> Bill { bill_reply(database.state(), id) }
 
 type PageSize = Int where 1 <= it <= 200
 data Search is http.Query { place: Place?, customer: Words?, from: Text = "", limit: PageSize = 50 }

@@ -7,6 +7,7 @@ import server/http
 import server/saved_state
 import ./counter
 import ./lookup
+import ./privacy
 import ./staff { Roster }
 import ./state { database }
 import ./workshop

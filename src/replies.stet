@@ -3,6 +3,7 @@
 import error
 import json { Json }
 import server/http { Response }
+import ./bill { Bill }
 import ./state { State }
 import ./ticket {
   CodeReplacement, Consent, Job, Place, Price, Refusal, Shoes, Stamp, Ticket, max_jobs,
@@ -70,22 +71,35 @@ spec fn shows_job(shown: JobReply, number: Int, job: Job) -> Bool {
     and shown.done == job.is_done
 }
 
-// Changes one ticket, and replies with it as it then is.
+pub fn ticket_reply(state: State, id: Str) -> TicketReply {
+  TicketReply.of(id, error.found(state.tickets.get(id)))
+}
+
+pub fn bill_reply(state: State, id: Str) -> Bill { Bill.of(id, error.found(state.tickets.get(id))) }
+
 pub fn change_ticket(
   edit state: State,
   id: Str,
   change: fn(edit Ticket) fails Refusal,
 ) -> Response {
+  http.json_of(200, save_change(edit state, id, change))
+}
+
+// Changes one ticket, and returns it as it then is.
+pub fn save_change(
+  edit state: State,
+  id: Str,
+  change: fn(edit Ticket) fails Refusal,
+) -> TicketReply {
   claim if succeeds { state.tickets.differs_only_at((old state).tickets, id) }
   claim if succeeds {
-    state.tickets.row(id) is some(saved)
-      and identical(result, http.json_of(200, TicketReply.of(id, saved)))
+    state.tickets.row(id) is some(saved) and result == TicketReply.of(id, saved)
   }
 
   var ticket = error.found(state.tickets.get(id))
   change(edit ticket) catch refusal { fail refused(refusal) }
   state.tickets.put(id, ticket)
-  http.json_of(200, TicketReply.of(id, ticket))
+  TicketReply.of(id, ticket)
 }
 
 pub fn refused(refusal: Refusal) -> error.Error {

@@ -244,6 +244,10 @@ pub fn Ticket.collect(edit self, stamp: Stamp) {
   @collected = stamp
 }
 
+pub spec fn Ticket.differs_only_in_code(self, other: Ticket) -> Bool {
+  self == Ticket { ..other, code_hash: @code_hash }
+}
+
 pub fn Ticket.replace_code(edit self, code_hash: CodeHash, replacement: CodeReplacement) {
   claim succeeds
     == (old @place != :collected and old @code_replacements.size < max_code_replacements)

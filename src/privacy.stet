@@ -1,0 +1,72 @@
+// Proves that replies give away nothing about a stored code. Nothing calls this: main.stet imports
+// it so that it's proved.
+import error
+import ./bill { Bill }
+import ./claim_code { ClaimCode, CodeHash }
+import ./pickup
+import ./replies { TicketReply, bill_reply, refused, save_change, ticket_reply }
+import ./state { State }
+import ./ticket { Answer, CodeReplacement, Quote, Stamp, Ticket }
+
+// Each route that reads a stored ticket, with its inputs. Add a case for each new one. The list of
+// tickets is left to privacy.tests, since a proof can't compare two walks of a table.
+pub type Call =
+  | show
+  | show_bill
+  | move_to_bench
+  | finish_job(Int)
+  | move_to_ready
+  | propose_extra(Quote)
+  | record_answer(Int, Answer)
+  | replace_code(CodeHash, CodeReplacement)
+  | pick_up(ClaimCode, Stamp)
+
+type Outcome = ticket(TicketReply) | bill(Bill) | refusal(error.Error)
+
+// Each case does what its handler does with the state.
+fn reply_to(edit state: State, id: Str, call: Call) -> Outcome {
+  match call {
+    :show => :ticket(ticket_reply(state, id))
+    :show_bill => :bill(bill_reply(state, id))
+    :move_to_bench => :ticket(save_change(edit state, id, it => it.move_to_bench()))
+    :finish_job(number) => :ticket(save_change(edit state, id, it => it.finish_job(number)))
+    :move_to_ready => :ticket(save_change(edit state, id, it => it.move_to_ready()))
+    :propose_extra(quote) => :ticket(save_change(edit state, id, it => it.propose_extra(quote)))
+    :record_answer(number, answer) =>
+      :ticket(save_change(edit state, id, it => it.record_answer(number, answer)))
+    :replace_code(hash, replacement) =>
+      :ticket(save_change(edit state, id, it => it.replace_code(hash, replacement)))
+    :pick_up(code, stamp) =>
+      :bill(pickup.release(edit state, code, stamp) catch refusal { fail refused(refusal) })
+  }
+}
+
+fn outcome_of(state: State, id: Str, call: Call) -> Outcome {
+  var scratch = copy state
+
+  // allow(lost-edit): each run has a state of its own, and only its reply is compared.
+  reply_to(edit scratch, id, call) catch failure { :refusal(failure) }
+}
+
+// Giving a ticket another code, as `twin` has, makes no difference to a reply or a refusal about
+// that ticket or any other, unless the caller has entered one of the two codes.
+pub fn code_changes_no_reply(
+  edit state: State,
+  asked_id: Str,
+  call: Call,
+  id: Str,
+  twin: Ticket,
+) -> ProofOnly<Bool> fails nothing {
+  claim result
+
+  ticket = state.tickets.get(id) else return proof_only(true)
+  if call is :pick_up(code, _)
+      and (code.hash() == ticket.code_hash or code.hash() == twin.code_hash) {
+    return proof_only(true)
+  }
+
+  before = outcome_of(state, asked_id, call)
+  state.tickets.put(id, twin)
+  after = outcome_of(state, asked_id, call)
+  proof_only(not twin.differs_only_in_code(ticket) or identical(before, after))
+}
