@@ -1,9 +1,10 @@
 // A claim code is the shop's one secret. These tests look for it wherever it mustn't be.
 import server/scenarios {
   Checkpoint, Reply, TestClient, anonymous, checkpoint, count_writes_containing, send_sigterm,
-  start,
+  start, wait,
 }
-import ./shop { Slip, brogues, clerk, cobbler, enter_code, open, refusal, with_shop }
+import server/two_worlds
+import ./shop { Slip, brogues, clerk, cobbler, enter_code, open, refusal, signed_in, with_shop }
 
 with scenarios
 
@@ -80,4 +81,49 @@ test "a code that's mistaken for its ticket's id isn't logged, though a changed 
     expect since.log_lines().any(line => line.contains(slip.id) and line.contains("cy"))
     expect_no_trace(since, slip.code)
   })
+}
+
+// Gives each ticket a new code, collects the last one's shoes, and returns the first one's slip.
+// A world's random numbers depend on how many steps it has taken, so the number of `pauses` changes
+// the codes, but not the times.
+fn draw_new_codes(slips: [Slip], pauses: Int) -> Reply {
+  for _ in 0..pauses { wait(2s / pauses) }
+  replies = slips.map(slip => slip.replace_code())
+  expect enter_code(clerk(), replies[slips.size - 1].text_at("claim_code")).status() == 200
+  replies[0]
+}
+
+fn play_with_other_codes(edit worlds: two_worlds.Worlds) {
+  slips = List.filled_by(6, _ => open(brogues()))
+  for slip in slips { _ = slip.propose("left", "4") }
+  _ = cobbler().post("{slips[3].path()}/bench", "")
+  for slip in slips[4..] { slip.repair([1, 2]) }
+
+  outsiders = [signed_in("bo"), cobbler(), anonymous()]
+  first_worlds_slip = worlds.secretly_either(
+    owner: clerk(),
+    outsiders,
+    () => draw_new_codes(slips, pauses: 1),
+    () => draw_new_codes(slips, pauses: 2),
+  )
+
+  // The test fails unless this gets different replies, which shows that the codes do differ.
+  _ = enter_code(clerk(), first_worlds_slip.text_at("claim_code"))
+
+  // Tickets in every place get every kind of write, so that refusals are compared too.
+  for slip in slips[2..] {
+    _ = enter_code(signed_in("bo"), slip.code)
+    for step in ["ready", "jobs/1/done", "bench"] { _ = cobbler().post("{slip.path()}/{step}", "") }
+
+    _ = slip.propose("right", "4")
+    _ = signed_in("bo").post("{slip.path()}/jobs/3/answer", `{"answer":"yes"}`)
+  }
+
+  worlds.also_get(["/tickets?limit=2", "/tickets?place=shelf&customer=Dee+Park&limit=2"])
+}
+
+// The right code is meant to get another reply at pickup, so the scene enters only wrong ones.
+test "nobody but the clerk who handed them out can tell which codes the tickets have" {
+  set_time_limit(120s)
+  two_worlds.run(with_shop, worlds => play_with_other_codes(edit worlds), except: ["POST /pickups"])
 }
