@@ -79,6 +79,30 @@ test "when two clerks enter a code at the same moment, it works for just one" {
   })
 }
 
+test "when a pickup races a late yes, the shoes leave without that charge or they stay" {
+  with_shop(() => {
+    slip = ready_brogues()
+    _ = slip.propose("left", "4")
+    (picked_up, answered) = simulate(only: [], () => {
+      tasks.all(() => enter_code(signed_in("bo"), slip.code), () => slip.answer(3, "yes"))
+    })
+
+    // The summary of a run reports it if one of these two orders was never tried.
+    ticket = clerk().get(slip.path())
+    if picked_up.status() == 200 {
+      expect picked_up.json_at("total") == "30.50" and refusal(answered) == "409 ticket_closed"
+      expect ticket.text_at("place") == "collected"
+      expect ticket.text_at("jobs.2.consent") == "unanswered"
+      expect clerk().get("{slip.path()}/bill").body == picked_up.body
+    } else {
+      expect refusal(picked_up) == "409 not_ready" and answered.status() == 200
+      expect ticket.text_at("place") == "shelf" and ticket.text_at("jobs.2.consent") == "approved"
+      slip.repair([3])
+      expect enter_code(clerk(), slip.code).json_at("total") == "34.50"
+    }
+  })
+}
+
 // Each run has a different fault: a crash, a power cut, a full disk, a failed sync or a lost reply.
 test "whatever fails, one clerk gets the bill once both have retried" {
   with_shop(() => {
