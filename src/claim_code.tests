@@ -1,3 +1,5 @@
+import codec
+
 test "a code is read however it's typed" {
   typed =
     each("10AB-CDEF-GH23", "10abcdefgh23", " 10ab cdef gh23 ", "IOAB-CDEF-GH23", "loab-cdefgh23")
@@ -28,4 +30,12 @@ test "new codes differ, use every symbol, and read back from the slip" {
   }
 
   expect hashes.size == 1000 and seen.size == 32
+}
+
+// Saved tickets hold this hash, so another one would cancel every slip that's been handed out. The
+// value is from `printf 10ABCDEFGH23 | sha256sum`.
+test "a code's hash is the SHA-256 of its twelve symbols" {
+  code = ClaimCode.read("10AB-CDEF-GH23") else panic("that's a code")
+  expect codec.hex(code.hash())
+    == "73c72ed4404a483a8f153cbc1526ed1885057b6be9fd7cbe00f63a3a4b6a2861"
 }

@@ -1,5 +1,7 @@
-import server/scenarios { anonymous, checkpoint, count_writes_containing }
-import ./shop { brogues, clerk, cobbler, drop_off, quote, refusal, signed_in, with_shop }
+import server/scenarios { anonymous, checkpoint, count_writes_containing, power_loss, start }
+import ./shop {
+  brogues, clerk, cobbler, drop_off, enter_code, quote, refusal, signed_in, with_shop,
+}
 
 with scenarios
 
@@ -74,6 +76,22 @@ test "a claim code is shown once, and never stored or logged" {
     for spelling in [code, code.replace("-", "")] {
       expect not listed.contains(spelling) and not since.was_logged(spelling)
       expect count_writes_containing(spelling) == 0
+    }
+  })
+}
+
+test "whatever fails, a slip that was handed over has its ticket, and a retry opens no second one" {
+  with_shop(() => {
+    ann = clerk().with_header("idempotency-key", "drop-off")
+    first = simulate(() => ann.post("/tickets", brogues()))
+    retry = ann.post("/tickets", brogues())
+    power_loss()
+    start([])
+
+    expect clerk().get("/tickets").int_at("tickets.size") == 1
+    if first.end is :status(201) { expect refusal(retry) == "409 already_done" }
+    for reply in [first, retry].filter(reply => reply.end is :status(201)) {
+      expect refusal(enter_code(clerk(), reply.text_at("claim_code"))) == "409 not_ready"
     }
   })
 }

@@ -1,5 +1,5 @@
 import tasks
-import server/scenarios
+import server/scenarios { power_loss, start }
 import ./shop { brogues, clerk, cobbler, enter_code, open, refusal, signed_in, with_shop }
 
 with scenarios
@@ -51,5 +51,22 @@ test "when a lost code is entered as it's being replaced, just one of those succ
     })
 
     expect (picked_up.status(), replaced.status()) is (200, 409) | (404, 201)
+  })
+}
+
+test "whatever fails, the lost code is canceled just when its replacement is on record" {
+  with_shop(() => {
+    slip = open(brogues())
+    replaced = simulate(() => slip.replace_code())
+    power_loss()
+    start([])
+
+    is_on_record = clerk().get(slip.path()).int_at("code_replacements.size") == 1
+    expect refusal(enter_code(clerk(), slip.code))
+      == if is_on_record { "404 unknown_code" } else { "409 not_ready" }
+    if replaced.end is :status(201) {
+      expect is_on_record
+      expect refusal(enter_code(clerk(), replaced.text_at("claim_code"))) == "409 not_ready"
+    }
   })
 }
