@@ -13,6 +13,10 @@ import ./state { database }
 import ./workshop
 
 fn add_routes(edit router: http.Router<Text>) {
+  claim before http.Router.adds(_, route, _) {
+    route.entry is :credential or route.text == "GET /healthz"
+  }
+
   lookup.add_routes(edit router)
   counter.add_routes(edit router)
   workshop.add_routes(edit router)

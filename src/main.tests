@@ -1,8 +1,8 @@
 // Tests of the whole service, which find each route by themselves.
 import server/access_test { Customer }
 import server/request_search
-import server/scenarios
-import ./shop { brogues, clerk, cobbler, enter_code, open, with_shop }
+import server/scenarios { anonymous, served_routes }
+import ./shop { brogues, clerk, cobbler, enter_code, open, signed_in, with_shop }
 
 with scenarios
 
@@ -20,4 +20,38 @@ fn set_up(_name: Str) -> Customer {
 
 test "no sequence of requests breaks a rule, panics or gets a 500" (seed: request_search.Seed) {
   request_search.run(with_shop, seed, set_up)
+}
+
+type Audience = anyone | all_staff | counter_staff | cobblers
+
+// This is README.md's table. A new route fails the test below until it's listed here.
+table audience(route: Str) -> Audience? {
+  "GET /healthz"                     => :anyone
+  "GET /tickets" or "GET /tickets/:id" or "GET /tickets/:id/bill" => :all_staff
+  "POST /tickets" or "POST /pickups" => :counter_staff
+  "POST /tickets/:id/jobs/:number/answer" or "POST /tickets/:id/claim-code" => :counter_staff
+  "POST /tickets/:id/bench" or "POST /tickets/:id/ready" => :cobblers
+  "POST /tickets/:id/extras" or "POST /tickets/:id/jobs/:number/done" => :cobblers
+  else                               => none
+}
+
+test "each route lets in just those whom it's for" {
+  with_shop(() => {
+    id = open(brogues()).id
+    routes = served_routes()
+    expect routes.size == 12
+    for (method, pattern) in routes {
+      meant_for = audience("{method} {pattern}") else panic("who may call {method} {pattern}?")
+      path = pattern.replace(":id", id).replace(":number", "1")
+      for (client, is_allowed, refused_with) in [
+        (anonymous(), meant_for == :anyone, 401),
+        (signed_in("stranger"), meant_for == :anyone, 401),
+        (clerk(), meant_for != :cobblers, 403),
+        (cobbler(), meant_for != :counter_staff, 403),
+      ] {
+        status = client.call(method, path, "").status()
+        expect if is_allowed { status is 200 | 400 | 409 } else { status == refused_with }
+      }
+    }
+  })
 }
