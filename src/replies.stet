@@ -102,6 +102,20 @@ pub fn save_change(
   TicketReply.of(id, ticket)
 }
 
+// Proves that `save_change` passes the stored ticket to a change, saves whatever that makes of it,
+// and refuses nothing itself. Its own claims can't mention its closure. Nothing calls this.
+pub fn accepted_change_is_saved(edit state: State, id: Str, changed: Ticket) -> Bool {
+  claim succeeds and result
+
+  stored = copy state.tickets.get(id) else return true
+  _ = save_change(edit state, id, ticket => {
+    if ticket != stored { fail Refusal.no_such_job }
+    ticket = changed
+  })
+
+  state.tickets.get(id) == changed
+}
+
 pub fn refused(refusal: Refusal) -> error.Error {
   (status, message) = explain(refusal)
   error.new(status, message, code: "{refusal}")
