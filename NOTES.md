@@ -19,6 +19,10 @@
 5. My ticket is never lost, and once I've collected my shoes, neither it nor my bill changes.
 6. Only counter staff can add to my bill, give out my code or release my shoes. Only cobblers can
    say that the work is done.
+7. My claim code is shown once, to the clerk who hands it to me. It's never stored or logged, and no
+   other reply gives it away.
+8. My ticket keeps what was noted at drop-off, and my code never changes without a record of who
+   changed it.
 
 ## Other rules
 - A cobbler marks each job done, and can only do so while the shoes are on the bench. That can't be
@@ -31,3 +35,5 @@
 - A ticket's code can be replaced 100 times. The ticket shows who did so, when, and what they checked.
 - A search by customer needs the whole name, in any case.
 - All staff see every ticket. Closed tickets are kept for good.
+- The log says who called each route that writes, and which ticket they changed. It doesn't show the
+  id that a refused request named, since that could be a claim code sent by mistake.

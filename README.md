@@ -65,19 +65,50 @@ One ticket, from drop-off to pickup:
 
 ## How sure it is
 
-**Proved,** trusting the library's store:
+**Proved of every change to the store,** whichever route makes it (src/state.stet, and the claims
+on `Ticket`):
 - Shoes are never ready or collected while an agreed repair or an approved extra isn't marked done,
   and they skip no place on the way. A pair can't be split, because a ticket has only one place.
+- Ready shoes go back to the shelf only with a first yes to an extra.
+- A job is marked done only at the bench, and only if the customer asked for it. It then stays done.
+- No job is dropped or repriced, one that's added later starts unanswered, and a declined one stays
+  declined.
+- A ticket is never removed, and a closed one never changes. Its customer, description, shoes and
+  opening stamp stay as they were.
+- A code changes only along with a new entry in the ticket's record, and no entry is dropped or
+  edited. Each new stamp has the name of whoever made the change, and its time.
+
+**Proved of each action** (src/ticket.stet, src/pickup.stet, src/bill.stet and src/replies.stet):
+- Opening, moving to the bench or to ready, finishing a job, proposing, answering and replacing a
+  code each accept exactly the requests that the rules allow, and change just what was asked for.
+- A pickup closes only a ready ticket whose hash is that of the code that was entered, and changes
+  nothing else. It accepts such a code, refuses a used one, and refuses all unknown ones alike.
 - A bill lists exactly the agreed repairs and the approved extras, and its total is their sum. At
   pickup those are exactly the jobs that are marked done.
-- No job is dropped or repriced, every extra starts unanswered, and a declined one stays declined.
-- A pickup closes only a ready ticket whose code has the hash that was entered, and changes no other
-  ticket. It accepts such a ticket whenever the change can be saved, and refuses a used code.
-- A ticket is never removed, and a closed one never changes.
+- A ticket's reply has its place and its jobs as they're stored.
 
-**Checked on every write:** only counter staff change a bill or a code, or release shoes, and only
-cobblers mark a job done.
+These stop short of the handlers. That each one calls the right action with what it was sent, and
+sends the right JSON back, is only tested.
 
-**Only tested:** signing in and who may call each route; that each route passes on what it was sent;
-making, reading and hashing codes; lists; the limits; and that a code still works just once when
-clerks race, the server crashes or the disk fails.
+**Proved of the secret** (src/privacy.stet): changing a ticket's stored code makes no difference to
+any ticket, bill or refusal that comes of reading or changing one ticket, unless one of those two
+codes is entered at pickup. The proof has its own list of what each route calls, so a new route
+isn't covered until it's added. It leaves out `GET /tickets`, opening a ticket, and timing.
+
+**Proved of the routes:** all but `GET /healthz` need a signed-in caller.
+
+The proofs trust the library's store, and are about calls that neither panic nor fail to save.
+
+**Checked on every write, and not proved:**
+- Only counter staff open a ticket, record an answer, change a bill or a code, or release shoes.
+  Only cobblers propose an extra, mark a job done, or move shoes to the bench or to ready.
+- No two tickets have the same code.
+
+**Only tested:**
+- Checking tokens, and which role may call each route.
+- Making, reading and hashing codes; lists; and the numbers in the limits.
+- That lists give away nothing about a code, and that a first code, a replacement or one typed at
+  pickup never reaches the disk or the log. A code that someone writes into a text, such as
+  `identity_check`, is stored and shown like any other text.
+- Races: two clerks with one code, and a pickup against a late yes or a replacement.
+- That a slip stays good and a code works just once when the server crashes or the disk fails.
