@@ -48,3 +48,28 @@ test "tickets are found by their place, and by the customer's name in any case" 
     expect clerk().get("/tickets?place=floor").status() == 400
   })
 }
+
+// Turkish pairs I with ı and İ with i, and Greek and French leave accents off their capitals.
+test "a name is found whichever way its language writes it in capitals" {
+  with_shop(() => {
+    for spellings in [
+      ("Ayşe Yılmaz", "AYŞE YILMAZ"),
+      ("ipek çelik", "İPEK ÇELİK"),
+      ("Νίκος Παππάς", "ΝΙΚΟΣ ΠΑΠΠΑΣ"),
+      ("Hélène Roux", "HELENE ROUX"),
+      ("Jan Weiß", " JAN WEISS "),
+      ("ɫa", "ⱢA"),
+    ] {
+      names = [spellings.0, spellings.1]
+      slips = names.map(name => open(drop_off("left", [quote("left", "heel", "5")], name)))
+      for typed in names {
+        found = clerk().get("/tickets?customer={typed.percent_encode()}")
+        expect found.int_at("tickets.size") == 2
+        for index, slip in slips {
+          expect found.text_at("tickets.{index}.id") == slip.id
+          expect found.text_at("tickets.{index}.customer") == names[index]
+        }
+      }
+    }
+  })
+}
