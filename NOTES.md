@@ -33,7 +33,7 @@
 - A code that's entered before the shoes are ready is refused, and isn't used up.
 - A code can be typed in any case, with or without dashes and spaces. O counts as 0, and I and L as 1.
 - A ticket's code can be replaced 100 times. The ticket shows who did so, when, and what they checked.
-- A search by customer needs the whole name, in any case.
+- A search by customer needs the whole name, in any case, and with or without its accents.
 - All staff see every ticket. Closed tickets are kept for good.
 - The log says who called each route that writes, and which ticket they changed. It doesn't show the
   id that a refused request named, since that could be a claim code sent by mistake.

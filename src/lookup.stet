@@ -1,11 +1,10 @@
 // The routes that find tickets, which all staff may use.
 import json { Json }
-import unicode
 import server/http { Request, SignedIn }
 import server/verbs { Verbs }
 import ./bill { Bill }
 import ./replies { TicketReply, bill_reply, ticket_reply }
-import ./state { database }
+import ./state { customer_key, database }
 import ./ticket { Place, Ticket, Words }
 
 pub fn add_routes(edit router: http.Router<Text>) {
@@ -29,7 +28,7 @@ fn list(_: SignedIn<Text>, request: Request, search: Search) -> TicketPage {
   database.read(request, state => {
     page = match (search.customer, search.place) {
       (some(name), _) => state.tickets
-        .all_with_key(it => it.customer, unicode.name_key(name))
+        .all_with_key(it => it.customer, customer_key(name))
         .page(search.from, search.limit, (id, ticket) => search.item(id, ticket))
       (none, some(place)) => state.tickets
         .all_with_key(it => it.place, place.name)

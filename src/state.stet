@@ -1,10 +1,15 @@
 // The stored data, and the rules that every change to it has to keep.
+import text_search
 import unicode
 import server/saved_state { Tx }
 import server/store
 import ./claim_code { CodeHash }
 import ./staff { cobbler_role, counter_role }
 import ./ticket { Consent, Job, Place, Quote, Stamp, Ticket }
+
+// What a name is found by. Ignoring case means ignoring accents too, since Yılmaz in capitals is
+// YILMAZ, and Νίκος is ΝΙΚΟΣ. `name_key` trims the name, and knows capitals that `fold` doesn't.
+pub fn customer_key(name: Str) -> Text { text_search.fold(unicode.name_key(name)) }
 
 pub data TicketIndexes {
   place: store.Index<Text>,
@@ -15,7 +20,7 @@ pub data TicketIndexes {
 pub TicketIndexes is store.Indexes<Text, Ticket> {
   fn add_keys(edit self, _id: Text, ticket: Ticket) {
     @place.add(ticket.place.name)
-    @customer.add(unicode.name_key(ticket.customer))
+    @customer.add(customer_key(ticket.customer))
     @code.add_unique(ticket.code_hash)
   }
 }
