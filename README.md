@@ -85,7 +85,8 @@ on `Ticket`):
   nothing else. It accepts such a code, refuses a used one, and refuses all unknown ones alike.
 - A bill lists exactly the agreed repairs and the approved extras, and its total is their sum. At
   pickup those are exactly the jobs that are marked done.
-- A ticket's reply has its place and its jobs as they're stored.
+- A ticket's reply has its drop-off details, place, jobs, stamps and record of codes as they're
+  stored.
 
 These stop short of the handlers. That each one calls the right action with what it was sent, and
 sends the right JSON back, is only tested.

@@ -18,6 +18,15 @@ test "all staff can read a ticket, even after a power cut, and nobody else can" 
   })
 }
 
+test "a ticket shows what was noted at drop-off" {
+  shoes = each("left", "right", "pair")
+  with_shop(() => {
+    ticket = cobbler().get(open(drop_off(shoes, [quote(shoes, "heel", "5")])).path())
+    expect ticket.text_at("description") == "brown brogues"
+    expect ticket.text_at("shoes") == shoes and ticket.text_at("jobs.0.shoes") == shoes
+  })
+}
+
 test "tickets are listed oldest first, a page at a time" {
   with_shop(() => {
     slips = List.filled_by(3, _ => open(brogues()))

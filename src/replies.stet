@@ -33,6 +33,14 @@ pub data TicketReply is Json {
 pub fn TicketReply.of(id: Str, ticket: Ticket) -> TicketReply {
   claim result.id == id and result.place == ticket.place and result.jobs.size == ticket.jobs.size
 
+  // A clerk tells whose shoes these are by what was noted at drop-off.
+  claim result.customer == ticket.customer and result.description == ticket.description
+  claim result.shoes == ticket.shoes
+
+  // No stamp or change of code is hidden.
+  claim result.opened == ticket.opened and result.collected == ticket.collected
+  claim result.code_replacements == ticket.code_replacements
+
   // The price that a clerk reads out is the one that's billed, under the number that answers it.
   claim every index, job in ticket.jobs { shows_job(result.jobs[index], index + 1, job) }
 
