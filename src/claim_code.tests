@@ -20,16 +20,16 @@ test "what can't be a code is refused" {
 
 test "any text is read without a panic" (typed: Text) { _ = ClaimCode.read(typed) }
 
-test "new codes differ, use every symbol, and read back from the slip" {
-  var hashes = Set<CodeHash>(), seen = Set<u8>()
+test "new codes differ, have every symbol in every position, and read back from the slip" {
+  var hashes = Set<CodeHash>(), seen = Set<(Int, u8)>()
   for _ in 0..1000 {
     code = ClaimCode.draw()
     expect ClaimCode.read(code.printed()) == code
     hashes.add(code.hash())
-    seen.extend(code.symbols.bytes)
+    for position, symbol in code.symbols.bytes { seen.add((position, symbol)) }
   }
 
-  expect hashes.size == 1000 and seen.size == 32
+  expect hashes.size == 1000 and seen.size == 12 * 32
 }
 
 // Saved tickets hold this hash, so another one would cancel every slip that's been handed out. The
