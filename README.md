@@ -107,6 +107,8 @@ The proofs trust the library's store, and are about calls that neither panic nor
 
 **Only tested:**
 - Checking tokens, and which role may call each route.
+- That a pickup is the only way to close a ticket. The store's rules can't see whether a code was
+  entered.
 - Making, reading and hashing codes; lists; and the numbers in the limits.
 - That lists give away nothing about a code, and that a first code, a replacement or one typed at
   pickup never reaches the disk or the log. A code that someone writes into a text, such as

@@ -2,7 +2,7 @@
 import server/access_test { Customer }
 import server/request_search
 import server/scenarios { anonymous, served_routes }
-import ./shop { brogues, clerk, cobbler, enter_code, open, signed_in, with_shop }
+import ./shop { brogues, clerk, cobbler, enter_code, open, quote, signed_in, with_shop }
 
 with scenarios
 
@@ -52,6 +52,31 @@ test "each route lets in just those whom it's for" {
         status = client.call(method, path, "").status()
         expect if is_allowed { status is 200 | 400 | 409 } else { status == refused_with }
       }
+    }
+  })
+}
+
+// The store's rules can't see a request, so they'd let a new route close a ticket with no code.
+test "no route releases ready shoes to a caller who hasn't got their code" {
+  bodies = [
+    "",
+    `{"code":"0000-0000-0000"}`,
+    `{"identity_check":"passport"}`,
+    `{"answer":"no"}`,
+    quote("left", "dye", "4"),
+  ]
+
+  with_shop(() => {
+    for (method, pattern) in served_routes() {
+      slip = open(brogues())
+      _ = slip.propose("left", "4")
+      slip.repair([1, 2])
+      path = pattern.replace(":id", slip.id).replace(":number", "3")
+      for client in [clerk(), cobbler()] {
+        for body in bodies { _ = client.call(method, path, body) }
+      }
+
+      expect clerk().get(slip.path()).text_at("place") == "ready"
     }
   })
 }
