@@ -2,13 +2,19 @@
 
 ## Open questions about the spec
 - **May a customer take shoes back unrepaired, or have an agreed price corrected?** The spec has
-  neither, so there's no way to cancel a ticket or to edit an agreed repair.
+  neither, so there's no way to cancel a ticket or to edit an agreed repair. A price of 2450 that was
+  meant as 24.50 is billed, and shoes that can't be mended leave only if their jobs are marked done.
 - **What if the customer says yes to an extra once the shoes are ready?** Shoes with work to do
   aren't ready, so they go back to the shelf.
 - **May a customer change their answer?** A yes can be withdrawn until the work is done. A no is
   final, though a cobbler can propose the extra again.
 - **How does someone who lost their code show that the shoes are theirs?** That's left to the clerk,
   who has to write down what they checked.
+- **Should a text that holds a claim code be refused?** It's accepted, which is the exception to rule
+  7. If a clerk writes "showed her other slip, 7KQ2-M9XD-40TB", all staff can read that code, and it
+  still works. Refusing whatever looks like a code would also refuse some license and order numbers.
+- **Should part of a name find a ticket?** It doesn't, and nor does a name with other spaces or
+  hyphens between its words. A clerk then has to look through the list of tickets.
 
 ## Rules that must always hold
 1. My two shoes are always in the same place, and neither is ready until the work on both is done.
@@ -20,7 +26,7 @@
 6. Only counter staff can add to my bill, give out my code or release my shoes. Only cobblers can
    say that the work is done.
 7. My claim code is shown once, to the clerk who hands it to me. It's never stored or logged, and no
-   other reply gives it away.
+   other reply gives it away, unless staff copy it into a ticket's text.
 8. My ticket keeps what was noted at drop-off, and my code never changes without a record of who
    changed it.
 

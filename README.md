@@ -13,8 +13,11 @@ releases shoes against a one-time claim code.
 |-|-|
 | `COUNTER_TOKENS`, `COBBLER_TOKENS` | The staff, as `name:token,name:token`. Both are required. Restart to add or remove someone. A person who does both jobs needs two tokens |
 | `DATA` | The folder for the tickets, `data` by default |
+| `DATA_THERE` | Set it to 1 after the first ticket. Otherwise a wrong `DATA` starts an empty shop, with only a warning in the log |
 | `HOST`, `PORT` | Where it listens, 127.0.0.1:8080 by default |
 | `HOSTS` | The names that it's called by, if other machines reach it. Put a TLS proxy in front then |
+
+The service makes no backups, so losing the folder loses the tickets.
 
 One ticket, from drop-off to pickup:
 
@@ -60,8 +63,11 @@ One ticket, from drop-off to pickup:
 - A refusal looks like `{"error": "not_ready", "message": "The shoes aren't ready yet."}`.
 - A claim code is shown once, and only its hash is stored. If it's lost, find the ticket by
   `customer` and replace the code.
-- To retry a write safely, send an `Idempotency-Key` header. A retried pickup then gets its bill
-  again. A retry of a request that made a code gets 409 `already_done`, so replace that code.
+- To retry a write safely for up to a day, send an `Idempotency-Key` header. A retried pickup then
+  gets its bill again. A retry of a request that made a code gets 409 `already_done`, so replace that
+  code.
+- Use a new random key each time that a clerk enters something. If the key came from the claim code,
+  a clerk who entered a used code would get its bill again, and not `code_used`.
 
 ## How sure it is
 
@@ -94,7 +100,8 @@ sends the right JSON back, is only tested.
 **Proved of the secret** (src/privacy.stet): changing a ticket's stored code makes no difference to
 any ticket, bill or refusal that comes of reading or changing one ticket, unless one of those two
 codes is entered at pickup. The proof has its own list of what each route calls, so a new route
-isn't covered until it's added. It leaves out `GET /tickets`, opening a ticket, and timing.
+isn't covered until it's added. It leaves out `GET /tickets`, opening a ticket, timing, and anything
+that a handler adds to a reply, such as a header.
 
 **Proved of the routes:** all but `GET /healthz` need a signed-in caller.
 
@@ -110,8 +117,8 @@ The proofs trust the library's store, and are about calls that neither panic nor
 - That a pickup is the only way to close a ticket. The store's rules can't see whether a code was
   entered.
 - Making, reading and hashing codes; lists; and the numbers in the limits.
-- That lists give away nothing about a code, and that a first code, a replacement or one typed at
-  pickup never reaches the disk or the log. A code that someone writes into a text, such as
+- That lists and headers give away nothing about a code, and that a first code, a replacement or one
+  typed at pickup never reaches the disk or the log. A code that someone writes into a text, such as
   `identity_check`, is stored and shown like any other text.
 - Races: two clerks with one code, and a pickup against a late yes or a replacement.
 - That a slip stays good and a code works just once when the server crashes or the disk fails.
