@@ -1,30 +1,15 @@
 // A claim code is the shop's one secret. These tests look for it wherever it mustn't be.
-import server/scenarios {
-  Checkpoint, Reply, TestClient, anonymous, checkpoint, count_writes_containing, send_sigterm,
-  start, wait,
-}
+import server/scenarios { Reply, TestClient, anonymous, checkpoint, wait }
 import server/two_worlds
-import ./shop { Slip, brogues, clerk, cobbler, enter_code, open, refusal, signed_in, with_shop }
+import ./shop {
+  Slip, brogues, clerk, cobbler, enter_code, expect_no_trace, open, refusal, signed_in, spellings,
+  with_shop,
+}
 
 with scenarios
 
 // A write that has a key is stored along with its reply, which is the likeliest way to the disk.
 fn with_key(key: Str) -> TestClient { clerk().with_header("idempotency-key", key) }
-
-fn spellings(code: Str) -> List<Text> {
-  [code, code.lower_ascii()].flat_map(cased => ["-", " ", ""].map(gap => cased.replace("-", gap)))
-}
-
-fn expect_no_trace(since: Checkpoint, code: Str) {
-  // A stop may write a snapshot. The first expect shows that both searches can find a text.
-  send_sigterm()
-  start([])
-  expect count_writes_containing("Dee Park") > 0 and since.was_logged("/tickets")
-
-  for spelling in spellings(code) {
-    expect count_writes_containing(spelling) == 0 and not since.was_logged(spelling)
-  }
-}
 
 test "a replacement code is shown once, and never stored or logged" {
   with_shop(() => {

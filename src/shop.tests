@@ -1,6 +1,8 @@
 // What the scenes share: the real server on a simulated network, disk and clock, and its staff.
 import json
-import server/scenarios { Reply, TestClient, as_user }
+import server/scenarios {
+  Checkpoint, Reply, TestClient, as_user, count_writes_containing, send_sigterm, start,
+}
 import ./main
 
 fn token(name: Str) -> Text { "{name}-0123456789abcdef" }
@@ -65,8 +67,8 @@ pub fn Slip.repair(self, jobs: [Int]) {
   expect cobbler().post("{@path()}/ready", "").text_at("place") == "ready"
 }
 
-pub fn Slip.replace_code(self) -> Reply {
-  clerk().post("{@path()}/claim-code", `{"identity_check":"driving license"}`)
+pub fn Slip.replace_code(self, identity_check: Str = "driving license") -> Reply {
+  clerk().post("{@path()}/claim-code", json.object().put("identity_check", identity_check).finish())
 }
 
 pub fn enter_code(client: TestClient, code: Str) -> Reply {
@@ -75,3 +77,18 @@ pub fn enter_code(client: TestClient, code: Str) -> Reply {
 
 // The status and the error's code, as in "409 not_ready".
 pub fn refusal(reply: Reply) -> Text { "{reply.status()} {reply.text_at("error")}" }
+
+pub fn spellings(code: Str) -> List<Text> {
+  [code, code.lower_ascii()].flat_map(cased => ["-", " ", ""].map(gap => cased.replace("-", gap)))
+}
+
+pub fn expect_no_trace(since: Checkpoint, code: Str) {
+  // A stop may write a snapshot. The first expect shows that both searches can find a text.
+  send_sigterm()
+  start([])
+  expect count_writes_containing("Dee Park") > 0 and since.was_logged("/tickets")
+
+  for spelling in spellings(code) {
+    expect count_writes_containing(spelling) == 0 and not since.was_logged(spelling)
+  }
+}
