@@ -16,20 +16,38 @@ pub fn ClaimCode.draw() -> ClaimCode {
   ClaimCode { symbols }
 }
 
-// Reads a code as a clerk might type it: in any case, with or without dashes and spaces, and with
-// a letter in place of the digit that it looks like.
-pub fn ClaimCode.read(typed: Str) -> ClaimCode? {
-  var symbols = ""
+// A clerk may type a code in any case, with or without dashes and spaces, and with a letter in
+// place of the digit that it looks like.
+fn normalize(typed: Str) -> List<u8> {
+  var bytes = List<u8>()
   for byte in typed.upper_ascii().bytes {
     match byte {
       '-' | ' ' => {}
-      'O' => symbols.push('0')
-      'I' | 'L' => symbols.push('1')
-      else => if alphabet.has(byte) { symbols.push(byte) } else { return none }
+      'O' => bytes.push('0')
+      'I' | 'L' => bytes.push('1')
+      else => bytes.push(byte)
     }
   }
 
-  if symbols.size == symbol_count { ClaimCode { symbols } } else { none }
+  bytes
+}
+
+fn from_normalized(bytes: [u8]) -> ClaimCode? {
+  if bytes.size != symbol_count or not bytes.all(byte => alphabet.has(byte)) { return none }
+  ClaimCode { symbols: try bytes.utf8() }
+}
+
+pub fn ClaimCode.read(typed: Str) -> ClaimCode? { from_normalized(normalize(typed)) }
+
+// Each code that some stretch of the text would be read as. The stretches may overlap.
+pub fn ClaimCode.all_in(text: Str) -> List<ClaimCode> {
+  bytes = normalize(text)
+  var codes = List<ClaimCode>()
+  for end in symbol_count..=bytes.size {
+    if from_normalized(bytes[end - symbol_count..end]) is some(code) { codes.push(code) }
+  }
+
+  codes
 }
 
 pub fn ClaimCode.printed(self) -> Text { "{@symbols[..4]}-{@symbols[4..8]}-{@symbols[8..]}" }

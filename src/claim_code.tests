@@ -20,6 +20,22 @@ test "what can't be a code is refused" {
 
 test "any text is read without a panic" (typed: Text) { _ = ClaimCode.read(typed) }
 
+// Any text seldom has twelve symbols in a row, so most of these pieces are parts of codes.
+const pieces: List<Text> = ["7KQ2", "m9xd", "4OtB", "iLlo", "0", "z", "-", " ", "u", "é", ".", "\t"]
+
+test "a text holds just the codes that a pickup would read in its stretches" (picks: [u8; 20]) {
+  text = picks.map(pick => pieces[Int(pick) % pieces.size]).join("")
+  var read = Set<Text>()
+  for start in 0..text.size {
+    for end in start..=text.size {
+      stretch = text.slice(start, end) else continue
+      if ClaimCode.read(stretch) is some(code) { read.add(code.symbols) }
+    }
+  }
+
+  expect Set.of(ClaimCode.all_in(text).map(code => code.symbols)) == read
+}
+
 test "new codes differ, have every symbol in every position, and read back from the slip" {
   var hashes = Set<CodeHash>(), seen = Set<(Int, u8)>()
   for _ in 0..1000 {

@@ -3,7 +3,7 @@ import text_search
 import unicode
 import server/saved_state { Tx }
 import server/store
-import ./claim_code { CodeHash }
+import ./claim_code { ClaimCode, CodeHash }
 import ./staff { cobbler_role, counter_role }
 import ./ticket { Consent, Job, Place, Quote, Stamp, Ticket }
 
@@ -100,6 +100,13 @@ pub State is saved_state.Stored {
     kept_work_in_order = tx.keeps_rule("a job is done at the bench, and stays done", work_in_order)
     proved require kept_work_in_order
 
+    no_code_in_text = tickets.all_changes(before.tickets, (_, was, now) => {
+      if now is some(later) { not before.would_store_code(was, later) } else { true }
+    })
+
+    kept_no_code_in_text = tx.keeps_rule("no new text holds a working code", no_code_in_text)
+    proved require kept_no_code_in_text
+
     by_right_role = tickets.all_changes(before.tickets, (_, was, now) => {
       (tx.role == counter_role or counter_facts(was) == counter_facts(now))
         and (tx.role == cobbler_role or not is_cobblers_work(was, now))
@@ -176,6 +183,54 @@ fn may_mark_done(was: Ticket?, now: Ticket) -> Bool {
       was?.place == :bench or not now.jobs[index].is_done
     }
   }
+}
+
+// Whether saving `now` in place of `was` would add a text that holds a working code. Ask the state
+// from before the change, in which a code that's being replaced still works. A text that's already
+// stored doesn't count, or an old ticket that holds a code could never change again.
+pub fn State.would_store_code(self, was: Ticket?, now: Ticket) -> Bool {
+  // A new field won't compile until it's listed here. If staff type it, test it below.
+  Ticket {
+    customer,
+    description,
+    jobs,
+    code_replacements,
+    shoes: _,
+    opened: _,
+    code_hash: _,
+    place: _,
+    collected: _,
+  } = now
+
+  @is_new_with_code(was?.customer, customer)
+    or @is_new_with_code(was?.description, description)
+    or any index in 0..jobs.size {
+      @is_new_with_code(was?.jobs.get(index)?.quote.work, jobs[index].quote.work)
+    }
+    or any index in 0..code_replacements.size {
+      @is_new_with_code(
+        was?.code_replacements.get(index)?.identity_check,
+        code_replacements[index].identity_check,
+      )
+    }
+}
+
+fn State.is_new_with_code(self, stored: Str?, text: Str) -> Bool {
+  stored != text and @has_working_code_in(text)
+}
+
+pub fn State.has_working_code_in(self, text: Str) -> Bool {
+  ClaimCode.all_in(text).any(code => @is_working(code))
+}
+
+fn State.is_working(self, code: ClaimCode) -> Bool {
+  claim result == any id: Text {
+    @tickets.row(id) is some(ticket)
+      and ticket.code_hash == code.hash()
+      and ticket.place != :collected
+  }
+
+  @tickets.find(it => it.code, code.hash()) is some((_, found)) and found.place != :collected
 }
 
 // What only counter staff may change: the bill, the customer's answers, the code and its record,

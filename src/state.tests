@@ -160,6 +160,24 @@ test "no job is done away from the bench, undone, or swapped for another" {
   expect broken(cobbler_role, was, now) == "a job is done at the bench, and stays done"
 }
 
+test "no new text holds a working code, though one that's already stored may" {
+  printed = "7KQ2-M9XD-40TB"
+  hash = ClaimCode.read(printed)?.hash() else panic("that's a code")
+  clean = Ticket.open(boots(), hash, stamp)
+  quote = Quote { ..heel(), work: printed }
+  var once = copy clean, replaced = copy clean
+  once.propose_extra(quote)
+  replaced.replace_code([1; 32], CodeReplacement { stamp, identity_check: printed })
+  var twice = copy once, moved = copy once
+  twice.propose_extra(quote)
+  moved.move_to_bench()
+
+  expect broken(cobbler_role, clean, once) == "no new text holds a working code"
+  expect broken(cobbler_role, once, twice) == "no new text holds a working code"
+  expect broken(counter_role, clean, replaced) == "no new text holds a working code"
+  expect broken(cobbler_role, once, moved) is none
+}
+
 fn Ticket.after_yes(self, number: Int) -> Ticket {
   var ticket = copy self
   ticket.record_answer(number, :yes)
