@@ -10,9 +10,10 @@
   final, though a cobbler can propose the extra again.
 - **How does someone who lost their code show that the shoes are theirs?** That's left to the clerk,
   who has to write down what they checked.
-- **Should a text that holds a claim code be refused?** It's accepted, which is the exception to rule
-  7. If a clerk writes "showed her other slip, 7KQ2-M9XD-40TB", all staff can read that code, and it
-  still works. Refusing whatever looks like a code would also refuse some license and order numbers.
+- **Should a refusal hide a code that was sent as the name of a JSON field?** A body such as
+  `{"7KQ2-M9XD-40TB": 1}` gets 400 `unknown_name`, which repeats that name to its sender, whether or
+  not it's a code. It isn't stored or logged. That refusal was kept as it is, like all the others,
+  though a strict reading of rule 7 would change it.
 - **Should part of a name find a ticket?** It doesn't, and nor does a name with other spaces or
   hyphens between its words. A clerk then has to look through the list of tickets.
 
@@ -25,8 +26,9 @@
 5. My ticket is never lost, and once I've collected my shoes, neither it nor my bill changes.
 6. Only counter staff can add to my bill, give out my code or release my shoes. Only cobblers can
    say that the work is done.
-7. My claim code is shown once, to the clerk who hands it to me. It's never stored or logged, and no
-   other reply gives it away, unless staff copy it into a ticket's text.
+7. My claim code is shown once, to the clerk who hands it to me. While it works, no request gets it
+   stored, logged or shown again, in any form that a pickup would take. No reply tells anything about
+   it to someone who didn't send it.
 8. My ticket keeps what was noted at drop-off, and my code never changes without a record of who
    changed it.
 

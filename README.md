@@ -63,6 +63,13 @@ One ticket, from drop-off to pickup:
 - A refusal looks like `{"error": "not_ready", "message": "The shoes aren't ready yet."}`.
 - A claim code is shown once, and only its hash is stored. If it's lost, find the ticket by
   `customer` and replace the code.
+- A request gets 400 `code_in_text`, and changes nothing, if its `customer`, `description`, `work` or
+  `identity_check` holds a working code. That's the current code of any ticket that isn't closed,
+  even the one that's being replaced. Any other refusal comes first.
+- A text holds a code if a pickup would read any stretch of it as that code. Used and replaced codes
+  are accepted, and so are license numbers. A code that's disguised in some other way, as with dots
+  between its groups, or split between two texts, isn't caught.
+- Texts that are already stored stay as they are. If one shows a working code, replace that code.
 - To retry a write safely for up to a day, send an `Idempotency-Key` header. A retried pickup then
   gets its bill again. A retry of a request that made a code gets 409 `already_done`, so replace that
   code.
@@ -83,10 +90,12 @@ on `Ticket`):
   opening stamp stay as they were.
 - A code changes only along with a new entry in the ticket's record, and no entry is dropped or
   edited. Each new stamp has the name of whoever made the change, and its time.
+- No text is added in which a working code is found. Finding the codes in a text is only tested.
 
 **Proved of each action** (src/ticket.stet, src/pickup.stet, src/bill.stet and src/replies.stet):
 - Opening, moving to the bench or to ready, finishing a job, proposing, answering and replacing a
   code each accept exactly the requests that the rules allow, and change just what was asked for.
+  Saving a change refuses only a text in which a working code is found.
 - A pickup closes only a ready ticket whose hash is that of the code that was entered, and changes
   nothing else. It accepts such a code, refuses a used one, and refuses all unknown ones alike.
 - A bill lists exactly the agreed repairs and the approved extras, and its total is their sum. At
@@ -98,10 +107,10 @@ These stop short of the handlers. That each one calls the right action with what
 sends the right JSON back, is only tested.
 
 **Proved of the secret** (src/privacy.stet): changing a ticket's stored code makes no difference to
-any ticket, bill or refusal that comes of reading or changing one ticket, unless one of those two
-codes is entered at pickup. The proof has its own list of what each route calls, so a new route
-isn't covered until it's added. It leaves out `GET /tickets`, opening a ticket, timing, and anything
-that a handler adds to a reply, such as a header.
+any ticket, bill or refusal that comes of opening, reading or changing one ticket, unless one of those
+two codes is entered at pickup or found in one of the request's texts. The proof has its own list of
+what each route calls, so a new route isn't covered until it's added. It leaves out `GET /tickets`,
+timing, and anything that a handler adds to a reply, such as a header.
 
 **Proved of the routes:** all but `GET /healthz` need a signed-in caller.
 
@@ -117,8 +126,10 @@ The proofs trust the library's store, and are about calls that neither panic nor
 - That a pickup is the only way to close a ticket. The store's rules can't see whether a code was
   entered.
 - Making, reading and hashing codes; lists; and the numbers in the limits.
-- That lists and headers give away nothing about a code, and that a first code, a replacement or one
-  typed at pickup never reaches the disk or the log. A code that someone writes into a text, such as
-  `identity_check`, is stored and shown like any other text.
-- Races: two clerks with one code, and a pickup against a late yes or a replacement.
+- That the codes found in a text are just those that a pickup would read there, and that other
+  refusals come before `code_in_text`.
+- That lists and headers give away nothing about a code, and that a first code, a replacement, or
+  one that's typed at pickup or refused in a text never reaches the disk or the log.
+- Races: two clerks with one code, a pickup against a late yes or a replacement, and a text that
+  holds a code against that code's replacement.
 - That a slip stays good and a code works just once when the server crashes or the disk fails.

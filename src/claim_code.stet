@@ -53,3 +53,8 @@ pub fn ClaimCode.all_in(text: Str) -> List<ClaimCode> {
 pub fn ClaimCode.printed(self) -> Text { "{@symbols[..4]}-{@symbols[4..8]}-{@symbols[8..]}" }
 
 pub fn ClaimCode.hash(self) -> CodeHash { sha256.sha256(@symbols) }
+
+// Whether one of the texts holds the code that has this hash. Only proofs use this.
+pub fn holds_code(texts: [Text], hash: CodeHash) -> Bool {
+  texts.any(text => ClaimCode.all_in(text).any(code => code.hash() == hash))
+}

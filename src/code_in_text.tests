@@ -1,7 +1,9 @@
 // Staff may copy a claim code into any text. It mustn't be stored while it still works.
-import server/scenarios { Reply, checkpoint, count_writes_containing }
+import tasks
+import server/scenarios { Reply, checkpoint, count_writes_containing, kill, start }
 import ./shop {
-  Slip, brogues, clerk, cobbler, enter_code, expect_no_trace, open, quote, refusal, with_shop,
+  Slip, brogues, clerk, cobbler, drop_off, enter_code, expect_no_trace, open, quote, refusal,
+  with_shop,
 }
 
 with scenarios
@@ -33,6 +35,101 @@ fn Field.send(self, text: Str, slip: Slip) -> Reply {
     :extra => cobbler().post("{slip.path()}/extras", quote("left", text, "4"))
     :identity_check => slip.replace_code(text)
   }
+}
+
+fn Field.success(self) -> Int {
+  if self == :extra { 200 } else { 201 }
+}
+
+test "a code is refused however it's spelled, before and after a restart" {
+  with_shop(() => {
+    // This one has each digit that a letter can stand for.
+    var slip = open(brogues())
+    while not (slip.code.has('0') and slip.code.has('1')) { slip = open(brogues()) }
+
+    bare = slip.code.replace("-", "")
+    listed = clerk().get("/tickets?limit=200").body
+    for _ in 0..2 {
+      for reply in [
+        Field.customer.send("Dee {bare.lower_ascii()}", slip),
+        Field.description.send("ref{slip.code.replace("-", " ").replace("0", "O")}boots", slip),
+        Field.first_repair.send(slip.code.replace("1", "I"), slip),
+        Field.first_repair.send(slip.code.replace("1", "l"), slip),
+        Field.second_repair.send("as {bare[..1]}-{bare[1..6]} - {bare[6..]}", slip),
+        Field.extra.send("as {bare[..1]}-{bare[1..6]} - {bare[6..]}", slip),
+        Field.identity_check.send(slip.code, slip),
+      ] {
+        expect refusal(reply) == "400 code_in_text"
+        expect reply.text_at("message").contains("Take the code out")
+      }
+
+      expect clerk().get("/tickets?limit=200").body == listed
+      kill()
+      start([])
+    }
+  })
+}
+
+test "a text that only looks like a code is accepted" {
+  with_shop(() => {
+    (slip, other) = (open(brogues()), open(brogues()))
+    for text in ["license D123-4567-8901", "heel-toes-sole, waterproofed", slip.code[..13]] {
+      for field in Field.all { expect field.send(text, other).status() == field.success() }
+    }
+  })
+}
+
+test "a code is accepted in a text once it has been replaced or used" {
+  field = each(Field.all)
+  with_shop(() => {
+    (slip, other) = (open(brogues()), open(brogues()))
+    code = slip.replace_code("passport").text_at("claim_code")
+    expect field.send(slip.code, other).status() == field.success()
+    expect refusal(field.send(code, other)) == "400 code_in_text"
+
+    slip.repair([1, 2])
+    expect enter_code(clerk(), code).status() == 200
+    expect field.send(code, other).status() == field.success()
+  })
+}
+
+test "any other refusal comes before the one for a code" {
+  with_shop(() => {
+    (slip, closed) = (open(brogues()), open(brogues()))
+    closed.repair([1, 2])
+    expect enter_code(clerk(), closed.code).status() == 200
+    for field in [Field.extra, Field.identity_check] {
+      expect refusal(field.send(slip.code, closed)) == "409 ticket_closed"
+      expect refusal(field.send(slip.code, Slip { ..slip, id: "nothing" })) == "404 not_found"
+    }
+
+    work = quote("left", slip.code, "4")
+    expect clerk().post("{closed.path()}/extras", work).status() == 403
+    for (body, expected) in [
+      (drop_off("right", [work]), "400 shoe_not_on_ticket"),
+      (drop_off("left", List.filled(101, work)), "400 too_many_jobs"),
+      (drop_off("left", [], customer: slip.code), "400 no_repairs"),
+      (drop_off("left", [work], customer: " "), "400 bad_request"),
+    ] {
+      expect refusal(clerk().post("/tickets", body)) == expected
+    }
+  })
+}
+
+test "when an extra that quotes a code races its replacement, it's saved only if it comes second" {
+  with_shop(() => {
+    slip = open(brogues())
+    (proposed, replaced) = simulate(only: [], () => {
+      tasks.all(() => Field.extra.send(slip.code, slip), () => slip.replace_code())
+    })
+
+    expect replaced.int_at("jobs.size") == 2
+    if proposed.status() == 200 {
+      expect proposed.int_at("code_replacements.size") == 1
+    } else {
+      expect refusal(proposed) == "400 code_in_text"
+    }
+  })
 }
 
 table Gap | text: Str {

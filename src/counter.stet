@@ -7,10 +7,10 @@ import server/saved_state { Tx }
 import server/verbs { Verbs }
 import ./claim_code { ClaimCode }
 import ./pickup
-import ./replies { TicketReply, change_ticket, refused, save_change }
+import ./replies { TicketReply, change_ticket, refused, save_change, save_new }
 import ./staff { Clerk }
 import ./state { database }
-import ./ticket { Answer, CodeReplacement, DropOff, Stamp, Ticket, Words }
+import ./ticket { Answer, CodeReplacement, DropOff, Stamp, Words }
 
 pub fn add_routes(edit router: http.Router<Text>) {
   router.write("POST /tickets", open_ticket)
@@ -35,9 +35,8 @@ fn open_ticket(clerk: Clerk, request: Request, drop_off: DropOff) -> Response {
   database.write(request, clerk.caller, (state, tx) => {
     id = tx.new_id()
     code = ClaimCode.draw()
-    ticket = Ticket.open(drop_off, code.hash(), stamp(tx)) catch refusal { fail refused(refusal) }
-    state.tickets.insert(id, ticket)
-    hand_over_slip(edit tx, code, TicketReply.of(id, ticket))
+    opened = save_new(edit state, id, drop_off, code.hash(), stamp(tx))
+    hand_over_slip(edit tx, code, opened)
   })
 }
 
@@ -68,7 +67,12 @@ fn replace_code(clerk: Clerk, request: Request, id: Str, body: LostCode) -> Resp
   database.write(request, clerk.caller, (state, tx) => {
     code = ClaimCode.draw()
     replacement = CodeReplacement { stamp: stamp(tx), identity_check: body.identity_check }
-    changed = save_change(edit state, id, ticket => ticket.replace_code(code.hash(), replacement))
+    changed = save_change(
+      edit state,
+      id,
+      ticket => ticket.replace_code(code.hash(), replacement),
+      new_texts: [body.identity_check],
+    )
     hand_over_slip(edit tx, code, changed)
   })
 }

@@ -2,15 +2,16 @@
 // it so that it's proved.
 import error
 import ./bill { Bill }
-import ./claim_code { ClaimCode, CodeHash }
+import ./claim_code { ClaimCode, CodeHash, holds_code }
 import ./pickup
-import ./replies { TicketReply, bill_reply, refused, save_change, ticket_reply }
+import ./replies { TicketReply, bill_reply, refused, save_change, save_new, ticket_reply }
 import ./state { State }
-import ./ticket { Answer, CodeReplacement, Quote, Stamp, Ticket }
+import ./ticket { Answer, CodeReplacement, DropOff, Quote, Stamp, Ticket }
 
 // Each route that reads a stored ticket, with its inputs. Add a case for each new one. The list of
 // tickets is left to privacy.tests, since a proof can't compare two walks of a table.
 pub type Call =
+  | open(DropOff, CodeHash, Stamp)
   | show
   | show_bill
   | move_to_bench
@@ -21,21 +22,38 @@ pub type Call =
   | replace_code(CodeHash, CodeReplacement)
   | pick_up(ClaimCode, Stamp)
 
+fn Call.texts(self) -> List<Text> {
+  match self {
+    :open(drop_off, _, _) => drop_off.texts()
+    :propose_extra(quote) => [quote.work]
+    :replace_code(_, replacement) => [replacement.identity_check]
+    else => []
+  }
+}
+
+// Whether the caller sent the code that has this hash, at pickup or in a text.
+fn Call.sends(self, hash: CodeHash) -> Bool {
+  if self is :pick_up(code, _) { return code.hash() == hash }
+  holds_code(@texts(), hash)
+}
+
 type Outcome = ticket(TicketReply) | bill(Bill) | refusal(error.Error)
 
 // Each case does what its handler does with the state.
 fn reply_to(edit state: State, id: Str, call: Call) -> Outcome {
   match call {
+    :open(drop_off, hash, stamp) => :ticket(save_new(edit state, id, drop_off, hash, stamp))
     :show => :ticket(ticket_reply(state, id))
     :show_bill => :bill(bill_reply(state, id))
     :move_to_bench => :ticket(save_change(edit state, id, it => it.move_to_bench()))
     :finish_job(number) => :ticket(save_change(edit state, id, it => it.finish_job(number)))
     :move_to_ready => :ticket(save_change(edit state, id, it => it.move_to_ready()))
-    :propose_extra(quote) => :ticket(save_change(edit state, id, it => it.propose_extra(quote)))
+    :propose_extra(quote) =>
+      :ticket(save_change(edit state, id, it => it.propose_extra(quote), call.texts()))
     :record_answer(number, answer) =>
       :ticket(save_change(edit state, id, it => it.record_answer(number, answer)))
     :replace_code(hash, replacement) =>
-      :ticket(save_change(edit state, id, it => it.replace_code(hash, replacement)))
+      :ticket(save_change(edit state, id, it => it.replace_code(hash, replacement), call.texts()))
     :pick_up(code, stamp) =>
       :bill(pickup.release(edit state, code, stamp) catch refusal { fail refused(refusal) })
   }
@@ -49,7 +67,7 @@ fn outcome_of(state: State, id: Str, call: Call) -> Outcome {
 }
 
 // Giving a ticket another code, as `twin` has, makes no difference to a reply or a refusal about
-// that ticket or any other, unless the caller has entered one of the two codes.
+// that ticket or any other, unless the caller has sent one of the two codes.
 pub fn code_changes_no_reply(
   edit state: State,
   asked_id: Str,
@@ -60,13 +78,13 @@ pub fn code_changes_no_reply(
   claim result
 
   ticket = state.tickets.get(id) else return proof_only(true)
-  if call is :pick_up(code, _)
-      and (code.hash() == ticket.code_hash or code.hash() == twin.code_hash) {
-    return proof_only(true)
-  }
+  if call.sends(ticket.code_hash) or call.sends(twin.code_hash) { return proof_only(true) }
 
   before = outcome_of(state, asked_id, call)
   state.tickets.put(id, twin)
+
+  // The texts hold neither code, so they're refused in both runs or in neither.
+  prove state.has_working_code_in(call.texts()) == (old state).has_working_code_in(call.texts())
   after = outcome_of(state, asked_id, call)
   proof_only(not twin.differs_only_in_code(ticket) or identical(before, after))
 }

@@ -1,9 +1,10 @@
 // A claim code is the shop's one secret. These tests look for it wherever it mustn't be.
+import json
 import server/scenarios { Reply, TestClient, anonymous, checkpoint, wait }
 import server/two_worlds
 import ./shop {
-  Slip, brogues, clerk, cobbler, enter_code, expect_no_trace, open, refusal, signed_in, spellings,
-  with_shop,
+  Slip, brogues, clerk, cobbler, enter_code, expect_no_trace, open, quote, refusal, signed_in,
+  spellings, with_shop,
 }
 
 with scenarios
@@ -68,6 +69,19 @@ test "a code that's mistaken for its ticket's id isn't logged, though a changed 
   })
 }
 
+test "a code that's sent as a key, as a field's name or in a bad text isn't stored or logged" {
+  with_shop(() => {
+    since = checkpoint()
+    code = open(brogues()).code
+    expect with_key(code).post("/tickets", brogues()).status() == 201
+    for (word, sent) in [("customer", code), ("Dee Park", code.repeat(40))] {
+      expect with_key(word).post("/tickets", brogues().replace(word, sent)).status() == 400
+    }
+
+    expect_no_trace(since, code)
+  })
+}
+
 // Gives each ticket a new code, collects the last one's shoes, and returns the first one's slip.
 // A world's random numbers depend on how many steps it has taken, so the number of `pauses` changes
 // the codes, but not the times.
@@ -76,6 +90,12 @@ fn draw_new_codes(slips: [Slip], pauses: Int) -> Reply {
   replies = slips.map(slip => slip.replace_code())
   expect enter_code(clerk(), replies[slips.size - 1].text_at("claim_code")).status() == 200
   replies[0]
+}
+
+// The code without its last symbol, and with a wrong one.
+fn near_misses(code: Str) -> List<Text> {
+  start = code[..code.size - 1]
+  [start, start + if code.ends_with("2") { "3" } else { "2" }]
 }
 
 fn play_with_other_codes(edit worlds: two_worlds.Worlds) {
@@ -93,7 +113,21 @@ fn play_with_other_codes(edit worlds: two_worlds.Worlds) {
   )
 
   // The test fails unless this gets different replies, which shows that the codes do differ.
-  _ = enter_code(clerk(), first_worlds_slip.text_at("claim_code"))
+  code = first_worlds_slip.text_at("claim_code")
+  _ = enter_code(clerk(), code)
+
+  // A text that only comes close to a working code is treated like any other.
+  for text in near_misses(code) + ["passport", slips[0].code] {
+    for word in ["Dee Park", "brown brogues", "new sole"] {
+      expect signed_in("bo").post("/tickets", brogues().replace(word, text)).status() == 201
+    }
+
+    _ = cobbler().post("{slips[0].path()}/extras", quote("left", text, "4"))
+    for slip in [slips[1], slips[5]] {
+      check = json.object().put("identity_check", text).finish()
+      _ = signed_in("bo").post("{slip.path()}/claim-code", check)
+    }
+  }
 
   // Tickets in every place get every kind of write, so that refusals are compared too.
   for slip in slips[2..] {
@@ -107,8 +141,14 @@ fn play_with_other_codes(edit worlds: two_worlds.Worlds) {
   worlds.also_get(["/tickets?limit=2", "/tickets?place=shelf&customer=Dee+Park&limit=2"])
 }
 
-// The right code is meant to get another reply at pickup, so the scene enters only wrong ones.
+// The right code is meant to get another reply, at pickup or in a text. The writes that the library
+// makes up would send it, so the scene calls those routes itself, with only wrong ones.
 test "nobody but the clerk who handed them out can tell which codes the tickets have" {
   set_time_limit(120s)
-  two_worlds.run(with_shop, worlds => play_with_other_codes(edit worlds), except: ["POST /pickups"])
+  two_worlds.run(with_shop, worlds => play_with_other_codes(edit worlds), except: [
+    "POST /pickups",
+    "POST /tickets",
+    "POST /tickets/:id/extras",
+    "POST /tickets/:id/claim-code",
+  ])
 }

@@ -4,9 +4,10 @@ import error
 import json { Json }
 import server/http { Response }
 import ./bill { Bill }
+import ./claim_code { CodeHash }
 import ./state { State }
 import ./ticket {
-  CodeReplacement, Consent, Job, Place, Price, Refusal, Shoes, Stamp, Ticket, max_jobs,
+  CodeReplacement, Consent, DropOff, Job, Place, Price, Refusal, Shoes, Stamp, Ticket, max_jobs,
 }
 
 pub data JobReply {
@@ -85,19 +86,35 @@ pub fn ticket_reply(state: State, id: Str) -> TicketReply {
 
 pub fn bill_reply(state: State, id: Str) -> Bill { Bill.of(id, error.found(state.tickets.get(id))) }
 
+// Opens a ticket under an id that isn't in use, and returns it.
+pub fn save_new(
+  edit state: State,
+  id: Str,
+  drop_off: DropOff,
+  code_hash: CodeHash,
+  stamp: Stamp,
+) -> TicketReply {
+  ticket = Ticket.open(drop_off, code_hash, stamp) catch refusal { fail refused(refusal) }
+  refuse_working_codes(state, drop_off.texts())
+  state.tickets.insert(id, ticket)
+  TicketReply.of(id, ticket)
+}
+
 pub fn change_ticket(
   edit state: State,
   id: Str,
   change: fn(edit Ticket) fails Refusal,
+  new_texts: [Text] = [],
 ) -> Response {
-  http.json_of(200, save_change(edit state, id, change))
+  http.json_of(200, save_change(edit state, id, change, new_texts))
 }
 
-// Changes one ticket, and returns it as it then is.
+// Changes one ticket, and returns it as it then is. `new_texts` are those that the change stores.
 pub fn save_change(
   edit state: State,
   id: Str,
   change: fn(edit Ticket) fails Refusal,
+  new_texts: [Text] = [],
 ) -> TicketReply {
   claim if succeeds { state.tickets.differs_only_at((old state).tickets, id) }
   claim if succeeds {
@@ -106,22 +123,37 @@ pub fn save_change(
 
   var ticket = error.found(state.tickets.get(id))
   change(edit ticket) catch refusal { fail refused(refusal) }
+  refuse_working_codes(state, new_texts)
   state.tickets.put(id, ticket)
   TicketReply.of(id, ticket)
 }
 
 // Proves that `save_change` passes the stored ticket to a change, saves whatever that makes of it,
-// and refuses nothing itself. Its own claims can't mention its closure. Nothing calls this.
-pub fn accepted_change_is_saved(edit state: State, id: Str, changed: Ticket) -> Bool {
+// and itself refuses only a code in a text. Its own claims can't mention its closure. Nothing calls
+// this.
+pub fn accepted_change_is_saved(
+  edit state: State,
+  id: Str,
+  changed: Ticket,
+  new_texts: [Text],
+) -> Bool {
   claim succeeds and result
 
   stored = copy state.tickets.get(id) else return true
+  if state.has_working_code_in(new_texts) { return true }
+
   _ = save_change(edit state, id, ticket => {
     if ticket != stored { fail Refusal.no_such_job }
     ticket = changed
-  })
+  }, new_texts)
 
   state.tickets.get(id) == changed
+}
+
+// Call this after every other check, whose refusals come first, and before the ticket is saved, so
+// that a code that's being replaced still counts.
+fn refuse_working_codes(state: State, texts: [Text]) {
+  if state.has_working_code_in(texts) { fail refused(:code_in_text) }
 }
 
 pub fn refused(refusal: Refusal) -> error.Error {
@@ -146,4 +178,5 @@ table explain(refusal: Refusal) -> (u16, error.Sentence) {
   :code_used          => (409, "That claim code has been used.")
   :not_ready          => (409, "The shoes aren't ready yet.")
   :too_many_codes     => (409, "This ticket's code has been replaced too many times.")
+  :code_in_text       => (400, "A text holds a claim code. Take the code out, and try again.")
 }

@@ -3,7 +3,7 @@ import text_search
 import unicode
 import server/saved_state { Tx }
 import server/store
-import ./claim_code { ClaimCode, CodeHash }
+import ./claim_code { ClaimCode, CodeHash, holds_code }
 import ./staff { cobbler_role, counter_role }
 import ./ticket { Consent, Job, Place, Quote, Stamp, Ticket }
 
@@ -188,7 +188,7 @@ fn may_mark_done(was: Ticket?, now: Ticket) -> Bool {
 // Whether saving `now` in place of `was` would add a text that holds a working code. Ask the state
 // from before the change, in which a code that's being replaced still works. A text that's already
 // stored doesn't count, or an old ticket that holds a code could never change again.
-pub fn State.would_store_code(self, was: Ticket?, now: Ticket) -> Bool {
+fn State.would_store_code(self, was: Ticket?, now: Ticket) -> Bool {
   // A new field won't compile until it's listed here. If staff type it, test it below.
   Ticket {
     customer,
@@ -216,11 +216,17 @@ pub fn State.would_store_code(self, was: Ticket?, now: Ticket) -> Bool {
 }
 
 fn State.is_new_with_code(self, stored: Str?, text: Str) -> Bool {
-  stored != text and @has_working_code_in(text)
+  stored != text and @has_working_code_in([text])
 }
 
-pub fn State.has_working_code_in(self, text: Str) -> Bool {
-  ClaimCode.all_in(text).any(code => @is_working(code))
+pub fn State.has_working_code_in(self, texts: [Text]) -> Bool {
+  claim result == any id: Text {
+    @tickets.row(id) is some(ticket)
+      and ticket.place != :collected
+      and holds_code(texts, ticket.code_hash)
+  }
+
+  texts.any(text => ClaimCode.all_in(text).any(code => @is_working(code)))
 }
 
 fn State.is_working(self, code: ClaimCode) -> Bool {

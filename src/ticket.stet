@@ -52,6 +52,7 @@ pub type Refusal =
   | code_used
   | not_ready
   | too_many_codes
+  | code_in_text
 
 // A ticket has one place and its shoes have none of their own, so a pair can't be split.
 pub type Ticket {
@@ -82,6 +83,11 @@ pub Ticket is store.Row
 
 // What a customer leaves at the counter, and the repairs that they agree to there.
 pub data DropOff is Json { customer: Words, description: Words, shoes: Shoes, repairs: List<Quote> }
+
+pub fn DropOff.texts(self) -> List<Text> {
+  texts: List<Text> = [@customer, @description]
+  texts + @repairs.map(quote => quote.work)
+}
 
 fn Shoes.include(self, other: Shoes) -> Bool { self == :pair or self == other }
 

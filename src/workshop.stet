@@ -33,6 +33,6 @@ fn move_to_ready(cobbler: Cobbler, request: Request, id: Str) -> Response {
 
 fn propose_extra(cobbler: Cobbler, request: Request, id: Str, quote: Quote) -> Response {
   database.write(request, cobbler.caller, (state, _) => {
-    change_ticket(edit state, id, ticket => ticket.propose_extra(quote))
+    change_ticket(edit state, id, ticket => ticket.propose_extra(quote), new_texts: [quote.work])
   })
 }
