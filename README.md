@@ -60,6 +60,8 @@ One ticket, from drop-off to pickup:
   repair, and `unanswered`, `approved` or `declined` for an extra.
 - A ticket has 1 to 100 jobs, a price is 0 to 1,000,000 with at most two decimal places, and a text
   has up to 500 bytes. A page has up to 200 tickets, and 50 by default.
+- `customer` finds the names that have each of its words, in any order, so "lee pat" finds
+  "Pat  Lee", and "Le" doesn't. Case, accents and apostrophes are ignored.
 - A refusal looks like `{"error": "not_ready", "message": "The shoes aren't ready yet."}`.
 - A claim code is shown once, and only its hash is stored. If it's lost, find the ticket by
   `customer` and replace the code.
@@ -125,7 +127,7 @@ The proofs trust the library's store, and are about calls that neither panic nor
 - Checking tokens, and which role may call each route.
 - That a pickup is the only way to close a ticket. The store's rules can't see whether a code was
   entered.
-- Making, reading and hashing codes; lists; and the numbers in the limits.
+- Making, reading and hashing codes; lists and searches; and the numbers in the limits.
 - That the codes found in a text are just those that a pickup would read there, and that other
   refusals come before `code_in_text`.
 - That lists and headers give away nothing about a code, and that a first code, a replacement, or

@@ -1,10 +1,11 @@
 // The routes that find tickets, which all staff may use.
 import json { Json }
 import server/http { Request, SignedIn }
+import server/store
 import server/verbs { Verbs }
 import ./bill { Bill }
 import ./replies { TicketReply, bill_reply, ticket_reply }
-import ./state { customer_key, database }
+import ./state { State, customer_keys, database }
 import ./ticket { Place, Ticket, Words }
 
 pub fn add_routes(edit router: http.Router<Text>) {
@@ -27,9 +28,7 @@ TicketPage is Json { writes_null = true }
 fn list(_: SignedIn<Text>, request: Request, search: Search) -> TicketPage {
   database.read(request, state => {
     page = match (search.customer, search.place) {
-      (some(name), _) => state.tickets
-        .all_with_key(it => it.customer, customer_key(name))
-        .page(search.from, search.limit, (id, ticket) => search.item(id, ticket))
+      (some(name), _) => search.by_customer(state, name)
       (none, some(place)) => state.tickets
         .all_with_key(it => it.place, place.name)
         .page(search.from, search.limit, (id, ticket) => search.item(id, ticket))
@@ -39,6 +38,21 @@ fn list(_: SignedIn<Text>, request: Request, search: Search) -> TicketPage {
 
     TicketPage { tickets: page.items, next: page.next }
   })
+}
+
+fn Search.by_customer(self, state: State, name: Str) -> store.Page<TicketReply> {
+  // The rarest key comes first, so that most tickets are ruled out by one lookup.
+  keys = customer_keys(name).sorted_by(key => state.tickets.count_by(it => it.customer, key))
+
+  // A cursor only fits the key that was walked, and the rarest may change between two pages.
+  walked = keys.max_by(key => (key.size, key[..])) else panic("every name has a key")
+  state.tickets.all_with_key(it => it.customer, walked).page(@from, @limit, (id, ticket) => {
+    if keys.all(key => is_found_by(state, id, key)) { @item(id, ticket) } else { none }
+  })
+}
+
+fn is_found_by(state: State, id: Str, key: Str) -> Bool {
+  state.tickets.all_with_key(it => it.customer, key).from(id).through(id).count() > 0
 }
 
 // Returns none for a customer's ticket that's in another place than the one that was asked for.

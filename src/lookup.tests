@@ -1,5 +1,6 @@
-import server/scenarios { anonymous, power_loss, start }
-import ./shop { brogues, clerk, cobbler, drop_off, open, quote, with_shop }
+import json
+import server/scenarios { Reply, anonymous, power_loss, start }
+import ./shop { Slip, brogues, clerk, cobbler, drop_off, open, quote, with_shop }
 
 with scenarios
 
@@ -80,5 +81,124 @@ test "a name is found whichever way its language writes it in capitals" {
         }
       }
     }
+  })
+}
+
+fn open_for(name: Str) -> Slip { open(brogues().replace(`"Dee Park"`, json.quote(name))) }
+
+fn search_for(typed: Str, more: Str = "") -> Reply {
+  clerk().get("/tickets?customer={typed.percent_encode()}{more}")
+}
+
+fn listed(page: Reply, field: Str = "customer") -> List<Text> {
+  List.filled_by(page.int_at("tickets.size"), index => page.text_at("tickets.{index}.{field}"))
+}
+
+const six_names: List<Text> = [
+  "Pat  Lee", "Ashlee Roe", "Lee, Pat", "Lee Lee", "Mary-Jane O'Neil", "---",
+]
+
+test "a name is found by its whole words in any order, before and after a restart" {
+  with_shop(() => {
+    for name in six_names { _ = open_for(name) }
+    for _ in 0..2 {
+      expect listed(search_for("lee")) == ["Pat  Lee", "Lee, Pat", "Lee Lee"]
+      for typed in ["Pat Lee", "LEE PAT"] {
+        expect listed(search_for(typed)) == ["Pat  Lee", "Lee, Pat"]
+      }
+
+      for typed in ["jane oneil", "Mary Jane O’Neil"] {
+        expect listed(search_for(typed)) == ["Mary-Jane O'Neil"]
+      }
+
+      expect listed(search_for("-")) == ["---"]
+      for typed in ["Le", "Neil", "Pat Roe"] { expect listed(search_for(typed)).is_empty() }
+      expect search_for(" ").status() == 400
+      power_loss()
+      start([])
+    }
+  })
+}
+
+test "a search by a word is paged, and narrowed by place" {
+  with_shop(() => {
+    slips = six_names.map(name => open_for(name))
+    expect cobbler().post("{slips[2].path()}/bench", "").status() == 200
+
+    first = search_for("lee", "&limit=2")
+    expect listed(first) == ["Pat  Lee", "Lee, Pat"]
+    second = search_for("lee", "&limit=2&from={first.text_at("next")}")
+    expect listed(second) == ["Lee Lee"] and second.json_at("next") == "null"
+    expect listed(search_for("lee", "&place=shelf")) == ["Pat  Lee", "Lee Lee"]
+  })
+}
+
+test "the next page repeats no ticket, though another word has become the rarest" {
+  with_shop(() => {
+    for name in ["Pat Lee", "Lee, Pat", "Pat Roe"] { _ = open_for(name) }
+    first = search_for("Pat Lee", "&limit=1")
+    for name in ["Jo Lee", "Al Lee"] { _ = open_for(name) }
+    expect listed(search_for("Pat Lee", "&from={first.text_at("next")}")) == ["Lee, Pat"]
+  })
+}
+
+// A name is built from its words, so the test knows them without splitting or folding any text.
+table Word | plain: Str | fancy: Str {
+  lee      | "lee"      | "LÉE"
+  ashlee   | "Ashlee"   | "ash'lee"
+  oneil    | "oneil"    | "O’Neil"
+  nikos    | "ΝΙΚΟΣ"    | "‘Νίκος’"
+}
+
+table Separator | text: Str {
+  space         | " "
+  tab           | "\t"
+  hard_space    | "\u{a0}"
+  hyphen        | "-"
+  hard_hyphen   | "\u{2011}"
+  comma         | ","
+  period        | "."
+  several       | " ,  ' -"
+}
+
+data Part { word: Word, is_fancy: Bool, then: Separator }
+type Name = List<Part> where it.size <= 3
+
+fn spell(name: Name) -> Text {
+  if name.is_empty() { return "-.'" }
+  name.map(it => "{if it.is_fancy { it.word.fancy } else { it.word.plain }}{it.then.text}").join("")
+}
+
+test "a search's pages list just the names that have all its words, once each and oldest first" (
+  names: [Name; 8],
+  searches: [Name; 4],
+) {
+  set_time_limit(120s)
+  with_shop(() => {
+    slips = names.map(name => open_for(spell(name)))
+    for search in searches[..] + names[..] {
+      var expected = List<Text>()
+      for index, name in names {
+        has_words = search.all(wanted => name.any(it => it.word == wanted.word))
+        if has_words and search.is_empty() == name.is_empty() { expected.push(slips[index].id) }
+      }
+
+      var found = List<Text>(), from = ""
+      loop {
+        page = search_for(spell(search), "&limit=2&from={from}")
+        found += listed(page, "id")
+        if page.json_at("next") == "null" { break }
+        from = page.text_at("next")
+      }
+
+      expect found == expected
+    }
+  })
+}
+
+test "any name finds its own ticket" (name: Words) {
+  with_shop(() => {
+    _ = open_for(name)
+    expect listed(search_for(name)) == [name]
   })
 }

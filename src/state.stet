@@ -7,9 +7,22 @@ import ./claim_code { ClaimCode, CodeHash, holds_code }
 import ./staff { cobbler_role, counter_role }
 import ./ticket { Consent, Job, Place, Quote, Stamp, Ticket }
 
-// What a name is found by. Ignoring case means ignoring accents too, since Yılmaz in capitals is
-// YILMAZ, and Νίκος is ΝΙΚΟΣ. `name_key` trims the name, and knows capitals that `fold` doesn't.
-pub fn customer_key(name: Str) -> Text { text_search.fold(unicode.name_key(name)) }
+// What a name is found by: each of its words once, or just "" if it has none.
+pub fn customer_keys(name: Str) -> List<Text> {
+  // Ignoring case means ignoring accents too, since Yılmaz in capitals is YILMAZ, and Νίκος is
+  // ΝΙΚΟΣ. `name_key` knows capitals that `fold` doesn't, and `fold` straightens apostrophes.
+  folded = text_search.fold(unicode.name_key(name)).replace("'", "")
+  var words = Set<Text>()
+  for word in unicode.split_where(folded, separates_words) {
+    if not word.is_empty() { words.add(word) }
+  }
+
+  if words.is_empty() { [""] } else { words.keys() }
+}
+
+fn separates_words(char: Char) -> Bool {
+  char.is_space() or char is ',' | '.' or unicode.category(char) == :dash_punctuation
+}
 
 pub data TicketIndexes {
   place: store.Index<Text>,
@@ -19,8 +32,13 @@ pub data TicketIndexes {
 
 pub TicketIndexes is store.Indexes<Text, Ticket> {
   fn add_keys(edit self, _id: Text, ticket: Ticket) {
+    // A code finds only its own ticket. The proofs about codes can't see that past the loop.
+    claim every hash: CodeHash {
+      @code.has(hash) == ((old self).code.has(hash) or hash == ticket.code_hash)
+    }
+
     @place.add(ticket.place.name)
-    @customer.add(customer_key(ticket.customer))
+    for key in customer_keys(ticket.customer) { @customer.add(key) }
     @code.add_unique(ticket.code_hash)
   }
 }
