@@ -1,6 +1,6 @@
 // Tries the built server on real sockets and files: the largest ticket, a race between many clerks,
-// a kill, and bad settings. It's run in an empty folder, with the program's path in PROGRAM, a free
-// port in PORT, and its address in URL.
+// a kill, 20,000 tickets, and bad settings. It's run in an empty folder, with the program's path in
+// PROGRAM, a free port in PORT, and its address in URL.
 import exec
 import json { Json }
 import settings
@@ -70,6 +70,41 @@ fn count_tickets(clerk: web.Client) -> Int {
   }
 }
 
+fn drop_off_of(text: Str, repair_count: Int = 1) -> DropOff {
+  repairs = List.filled(repair_count, Quote { shoes: "pair", work: text, price: 1 })
+  DropOff { customer: text, description: text, shoes: "pair", repairs }
+}
+
+// These names share their longest word, so each search has to walk them all.
+fn search_a_crowd(clerk: web.Client) {
+  _ = tasks.map_index(50, batch => {
+    for number in 0..400 {
+      body = json.encode(drop_off_of("Christopher B{batch} N{number}"))
+      _ = clerk.post_json<Slip>("/tickets", body)
+    }
+  })
+
+  for (typed, count) in [
+    ("n399 christopher b49", 1),
+    ("christopher n7", 50),
+    ("christopher wu", 0),
+  ] {
+    found = clerk.get_json<Page>("/tickets?customer={typed}").tickets.size
+    if found != count { panic("{typed} found {found} tickets") }
+  }
+}
+
+// Every stretch of every text could be a code, which makes about 50,000 to look up.
+fn hide_a_code_in_the_largest_ticket(clerk: web.Client) {
+  var drop_off = drop_off_of("0123456789".repeat(50), repair_count: 100)
+  code = clerk.post_json<Slip>("/tickets", json.encode(drop_off)).claim_code
+
+  drop_off.repairs[99].work = code.pad_start(500, '7')
+  request = web.Request { method: "POST", body: :json(json.encode(drop_off)) }
+  :response(reply) = clerk.send("/tickets", request) else panic("the server didn't reply")
+  if reply.status != 400 or not reply.body.contains("code_in_text") { panic("the code was missed") }
+}
+
 fn main() {
   if listens(launch("cy:clerk-0123456789abcdef")) { panic("one token was given both roles") }
 
@@ -109,6 +144,9 @@ fn main() {
   }
 
   if count_tickets(clerk) != 201 { panic("the list has lost or repeated a ticket") }
+
+  search_a_crowd(clerk)
+  hide_a_code_in_the_largest_ticket(clerk)
 
   if exec.stop(server, :term, 10s) is not :exited(0) { panic("the server didn't stop cleanly") }
 }
