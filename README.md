@@ -72,6 +72,7 @@ One ticket, from drop-off to pickup:
   are accepted, and so are license numbers. A code that's disguised in some other way, as with dots
   between its groups, or split between two texts, isn't caught.
 - Texts that are already stored stay as they are. If one shows a working code, replace that code.
+- The refusal for an unknown JSON field repeats its name to the sender, even if that's a code.
 - To retry a write safely for up to a day, send an `Idempotency-Key` header. A retried pickup then
   gets its bill again. A retry of a request that made a code gets 409 `already_done`, so replace that
   code.
