@@ -1,23 +1,19 @@
 # Notes
 
 ## Open questions about the spec
-- **May a customer take shoes back unrepaired, or have an agreed price corrected?** The spec has
-  neither, so there's no way to cancel a ticket or to edit an agreed repair. A price of 2450 that was
-  meant as 24.50 is billed, and shoes that can't be mended leave only if their jobs are marked done.
-  The owner will settle both in a ticket of their own.
-- **Should a refusal hide a code that was sent as the name of a JSON field?** A body such as
-  `{"7KQ2-M9XD-40TB": 1}` gets 400 `unknown_name`, which repeats that name to its sender, whether or
-  not it's a code. It isn't stored or logged. That refusal was kept as it is, like all the others,
-  though a strict reading of rule 7 would change it.
+None.
 
 ## Rules that must always hold
 1. My two shoes are always in the same place, and neither is ready until the work on both is done.
 2. I pay for the repairs that I agreed to and the extras that I approved, at the prices that I was
-   given. An extra that I declined or never answered costs me nothing.
-3. My shoes are released only when they're ready, and only against my current claim code.
-4. My claim code works once, even if two clerks enter it at the same moment.
-5. My ticket is never lost, and once I've collected my shoes, neither it nor my bill changes.
-6. Only counter staff can add to my bill, give out my code or release my shoes. Only cobblers can
+   given or as they were corrected. I never pay more for a job than its first price, nor anything for
+   work that wasn't done. A dropped repair, or an extra that I declined or never answered, costs me
+   nothing.
+3. My shoes leave together, and only against my current claim code: by a pickup when they're ready,
+   or by a return from the shelf.
+4. My claim code works once, even if two clerks enter it at the same moment, by either route.
+5. My ticket is never lost, and once my shoes have left, neither it nor my bill changes.
+6. Only counter staff can change my bill, give out my code or release my shoes. Only cobblers can
    say that the work is done.
 7. My claim code is shown once, to the clerk who hands it to me. While it works, no request gets it
    stored, logged or shown again, in any form that a pickup would take. No reply tells anything about
@@ -25,19 +21,35 @@
 8. My ticket keeps what was noted at drop-off, and my code never changes without a record of who
    changed it.
 9. A search for my whole name finds my ticket, in any case, and with or without its accents.
+10. Every added or dropped repair, corrected price and return is on record, with who did it and when.
+    No entry is ever edited or removed.
 
 ## Other rules
 - A cobbler marks each job done, and can only do so while the shoes are on the bench. That can't be
   undone.
-- An extra can be proposed or answered at any time before pickup. An unanswered one doesn't hold the
+- An extra can be proposed or answered while the ticket is open. An unanswered one doesn't hold the
   shoes up.
-- A late yes sends ready shoes back to the shelf.
+- A late yes or an added repair sends ready shoes back to the shelf.
+- A cobbler can put shoes down, from the bench to the shelf. Finished jobs stay finished.
+- An added repair is agreed at once, and has an extra's limits. Dropped repairs count toward them.
+- A repair can be dropped until it's done, and that's final. An extra is declined, and not dropped.
+- The price of an agreed repair or an approved extra can be corrected, even once it's done, to
+  anything from 0 to its first price. A ticket takes 100 corrections. A price that no job could have,
+  such as one over 1,000,000, gets 400 as it does elsewhere.
+- A drop or a correction never moves the shoes.
+- On an open ticket, dropping a repair again or sending a billed job's current price changes nothing,
+  even at the limit. Its reason isn't kept, but is still refused if it holds a working code.
+- A return drops the unfinished repairs and declines the unfinished approved extras. Its one entry in
+  the record stands for all of those.
 - A yes can be withdrawn until the work is done. A no is final, though a cobbler can propose the
   extra again.
 - Giving the same answer again, or marking a job done again at the bench, changes nothing.
-- A code that's entered before the shoes are ready is refused, and isn't used up.
+- A code isn't used up by a pickup or a return that's refused.
 - A code can be typed in any case, with or without dashes and spaces. O counts as 0, and I and L as 1.
-- A pickup that the same clerk retries with the same `Idempotency-Key` gets its bill again.
+- A pickup or a return that the same clerk retries with the same `Idempotency-Key` gets its bill
+  again.
+- The refusal for an unknown JSON field repeats its name, even if that's a code. It goes only to its
+  sender, so it doesn't break rule 7.
 - The clerk decides how to identify a customer who has lost their code, and records it.
 - A ticket's code can be replaced 100 times. The ticket shows who did so, when, and what they checked.
 - A search by customer finds a ticket when each of its words is a whole word of the name, in any
