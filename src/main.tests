@@ -30,7 +30,7 @@ table audience(route: Str) -> Audience? {
   "GET /tickets" or "GET /tickets/:id" or "GET /tickets/:id/bill" => :all_staff
   "POST /tickets" or "POST /pickups" => :counter_staff
   "POST /tickets/:id/jobs/:number/answer" or "POST /tickets/:id/claim-code" => :counter_staff
-  "POST /tickets/:id/bench" or "POST /tickets/:id/ready" => :cobblers
+  "POST /tickets/:id/bench" or "POST /tickets/:id/shelf" or "POST /tickets/:id/ready" => :cobblers
   "POST /tickets/:id/extras" or "POST /tickets/:id/jobs/:number/done" => :cobblers
   else                               => none
 }
@@ -39,7 +39,7 @@ test "each route lets in just those whom it's for" {
   with_shop(() => {
     id = open(brogues()).id
     routes = served_routes()
-    expect routes.size == 12
+    expect routes.size == 13
     for (method, pattern) in routes {
       meant_for = audience("{method} {pattern}") else panic("who may call {method} {pattern}?")
       path = pattern.replace(":id", id).replace(":number", "1")

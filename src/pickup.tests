@@ -128,7 +128,7 @@ test "a closed ticket takes no more changes, and keeps its bill" {
     }
 
     expect refusal(slip.propose("left", "4")) == "409 ticket_closed"
-    for step in ["bench", "jobs/1/done", "ready"] {
+    for step in ["bench", "shelf", "jobs/1/done", "ready"] {
       expect cobbler().post("{slip.path()}/{step}", "").status() == 409
     }
 

@@ -15,6 +15,7 @@ pub type Call =
   | show
   | show_bill
   | move_to_bench
+  | move_to_shelf
   | finish_job(Int)
   | move_to_ready
   | propose_extra(Quote)
@@ -46,6 +47,7 @@ fn reply_to(edit state: State, id: Str, call: Call) -> Outcome {
     :show => :ticket(ticket_reply(state, id))
     :show_bill => :bill(bill_reply(state, id))
     :move_to_bench => :ticket(save_change(edit state, id, it => it.move_to_bench()))
+    :move_to_shelf => :ticket(save_change(edit state, id, it => it.move_to_shelf()))
     :finish_job(number) => :ticket(save_change(edit state, id, it => it.finish_job(number)))
     :move_to_ready => :ticket(save_change(edit state, id, it => it.move_to_ready()))
     :propose_extra(quote) =>

@@ -96,7 +96,7 @@ pub State is saved_state.Stored {
 
     in_order =
       tickets.all_changes(before.tickets, (_, was, now) => may_move(was?.place, now?.place))
-    kept_in_order = tx.keeps_rule("shoes go from shelf to bench to ready to the customer", in_order)
+    kept_in_order = tx.keeps_rule("shoes skip no place", in_order)
     proved require kept_in_order
 
     stays_ready = all_edits(before, after, (was, now) => {
@@ -162,6 +162,7 @@ fn may_move(from: Place?, to: Place?) -> Bool {
   match (from, to) {
     (none, some(:shelf))
       | (some(:shelf), some(:bench))
+      | (some(:bench), some(:shelf))
       | (some(:bench), some(:ready))
       | (some(:ready), some(:collected))
       | (some(:ready), some(:shelf)) => true  // That last one follows a late yes to an extra.
@@ -280,12 +281,12 @@ fn counter_facts(stored: Ticket?) -> CounterFacts? {
   }
 }
 
-// Only cobblers say which jobs are done, propose extras, and move shoes to the bench or to ready.
+// Only cobblers say which jobs are done, propose extras, and move shoes to or from the bench.
 fn is_cobblers_work(was: Ticket?, now: Ticket?) -> Bool {
   jobs_where(was, job => job.is_done) != jobs_where(now, job => job.is_done)
     or jobs_where(was, job => job.consent != :agreed)
       != jobs_where(now, job => job.consent != :agreed)
-    or (now?.place != was?.place and now?.place is some(:bench | :ready))
+    or (now?.place != was?.place and (was?.place == :bench or now?.place is some(:bench | :ready)))
 }
 
 // The positions of the ticket's jobs for which `passes` is true.

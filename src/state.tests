@@ -104,7 +104,7 @@ test "shoes skip no place" {
     (at(:new), at(:ready)),
     (at(:done), at(:collected)),
   )
-  expect broken(counter_role, was, now) == "shoes go from shelf to bench to ready to the customer"
+  expect broken(counter_role, was, now) == "shoes skip no place"
 }
 
 // A ticket that's on the shelf with an extra, and has had these answers to it.
@@ -195,6 +195,7 @@ test "each role does only its own work" {
     (counter_role, with_extra([]).repaired([1]), with_extra([]).repaired([1]).after_yes(2)),
     (counter_role, at(:ready), at(:collected)),
     (cobbler_role, at(:new), at(:on_bench)),
+    (cobbler_role, at(:on_bench), at(:new)),
     (cobbler_role, at(:on_bench), at(:proposed)),
     (cobbler_role, at(:declined), at(:done)),
     (cobbler_role, at(:done), at(:ready)),

@@ -134,6 +134,14 @@ pub fn Ticket.move_to_bench(edit self) {
   @place = :bench
 }
 
+pub fn Ticket.move_to_shelf(edit self) {
+  claim succeeds == (old @place == :bench)
+  claim if succeeds { self == Ticket { ..old self, place: :shelf } }
+
+  if @place != :bench { fail Refusal.not_on_bench }
+  @place = :shelf
+}
+
 pub fn Ticket.finish_job(edit self, number: Int) {
   // Any work that the customer asked for can be marked done at the bench, even a second time.
   claim succeeds

@@ -8,6 +8,7 @@ import ./ticket { Quote }
 
 pub fn add_routes(edit router: http.Router<Text>) {
   router.write("POST /tickets/:id/bench", move_to_bench)
+  router.write("POST /tickets/:id/shelf", move_to_shelf)
   router.write("POST /tickets/:id/jobs/:number/done", finish_job)
   router.write("POST /tickets/:id/ready", move_to_ready)
   router.write("POST /tickets/:id/extras", propose_extra)
@@ -16,6 +17,12 @@ pub fn add_routes(edit router: http.Router<Text>) {
 fn move_to_bench(cobbler: Cobbler, request: Request, id: Str) -> Response {
   database.write(request, cobbler.caller, (state, _) => {
     change_ticket(edit state, id, ticket => ticket.move_to_bench())
+  })
+}
+
+fn move_to_shelf(cobbler: Cobbler, request: Request, id: Str) -> Response {
+  database.write(request, cobbler.caller, (state, _) => {
+    change_ticket(edit state, id, ticket => ticket.move_to_shelf())
   })
 }
 

@@ -31,6 +31,20 @@ test "shoes go from shelf to bench to ready, and are worked on only at the bench
   })
 }
 
+test "shoes are put down only from the bench, and their finished jobs stay finished" {
+  with_shop(() => {
+    slip = open(brogues())
+    path = slip.path()
+    expect refusal(cobbler().post("{path}/shelf", "")) == "409 not_on_bench"
+    for step in ["bench", "jobs/1/done"] { _ = cobbler().post("{path}/{step}", "") }
+
+    put_down = cobbler().post("{path}/shelf", "")
+    expect put_down.text_at("place") == "shelf" and put_down.json_at("jobs.0.done") == "true"
+    slip.repair([2])
+    expect refusal(cobbler().post("{path}/shelf", "")) == "409 not_on_bench"
+  })
+}
+
 test "a ticket or a job that doesn't exist gets 404" {
   with_shop(() => {
     path = open(brogues()).path()
@@ -45,7 +59,7 @@ test "a ticket or a job that doesn't exist gets 404" {
 test "counter staff can't do a cobbler's work" {
   with_shop(() => {
     path = open(brogues()).path()
-    for step in ["bench", "jobs/1/done", "ready"] {
+    for step in ["bench", "shelf", "jobs/1/done", "ready"] {
       expect clerk().post("{path}/{step}", "").status() == 403
     }
   })
