@@ -23,9 +23,16 @@ test "an identity check that quotes the customer's other slip is refused, and ch
   })
 }
 
-type Field = customer | description | first_repair | second_repair | extra | identity_check
+type Field =
+  | customer
+  | description
+  | first_repair
+  | second_repair
+  | extra
+  | identity_check
+  | added_repair
 
-// Sends a good request that has this text. An extra or an identity check is for the slip's ticket.
+// Sends a good request that has this text. Unless it opens a ticket, it's for the slip's.
 fn Field.send(self, text: Str, slip: Slip) -> Reply {
   match self {
     :customer => clerk().post("/tickets", brogues().replace("Dee Park", text))
@@ -34,11 +41,12 @@ fn Field.send(self, text: Str, slip: Slip) -> Reply {
     :second_repair => clerk().post("/tickets", brogues().replace("new sole", text))
     :extra => cobbler().post("{slip.path()}/extras", quote("left", text, "4"))
     :identity_check => slip.replace_code(text)
+    :added_repair => slip.add_repair("left", "4", work: text)
   }
 }
 
 fn Field.success(self) -> Int {
-  if self == :extra { 200 } else { 201 }
+  if self is :extra | :added_repair { 200 } else { 201 }
 }
 
 test "a code is refused however it's spelled, before and after a restart" {
@@ -98,7 +106,7 @@ test "any other refusal comes before the one for a code" {
     (slip, closed) = (open(brogues()), open(brogues()))
     closed.repair([1, 2])
     expect enter_code(clerk(), closed.code).status() == 200
-    for field in [Field.extra, Field.identity_check] {
+    for field in [Field.extra, Field.identity_check, Field.added_repair] {
       expect refusal(field.send(slip.code, closed)) == "409 ticket_closed"
       expect refusal(field.send(slip.code, Slip { ..slip, id: "nothing" })) == "404 not_found"
     }

@@ -10,11 +10,12 @@ import ./pickup
 import ./replies { TicketReply, change_ticket, refused, save_change, save_new }
 import ./staff { Clerk }
 import ./state { database }
-import ./ticket { Answer, CodeReplacement, DropOff, Stamp, Words }
+import ./ticket { Answer, CodeReplacement, DropOff, Quote, Stamp, Words }
 
 pub fn add_routes(edit router: http.Router<Text>) {
   router.write("POST /tickets", open_ticket)
   router.write("POST /tickets/:id/jobs/:number/answer", record_answer)
+  router.write("POST /tickets/:id/repairs", add_repair)
   router.write("POST /pickups", pick_up)
   router.write("POST /tickets/:id/claim-code", replace_code)
 }
@@ -45,6 +46,14 @@ data Answered is Json { answer: Answer }
 fn record_answer(clerk: Clerk, request: Request, id: Str, number: Int, body: Answered) -> Response {
   database.write(request, clerk.caller, (state, _) => {
     change_ticket(edit state, id, ticket => ticket.record_answer(number, body.answer))
+  })
+}
+
+fn add_repair(clerk: Clerk, request: Request, id: Str, quote: Quote) -> Response {
+  database.write(request, clerk.caller, (state, tx) => {
+    change_ticket(edit state, id, ticket => ticket.add_repair(quote, stamp(tx)), new_texts: [
+      quote.work,
+    ])
   })
 }
 

@@ -20,13 +20,14 @@ pub type Call =
   | move_to_ready
   | propose_extra(Quote)
   | record_answer(Int, Answer)
+  | add_repair(Quote, Stamp)
   | replace_code(CodeHash, CodeReplacement)
   | pick_up(ClaimCode, Stamp)
 
 fn Call.texts(self) -> List<Text> {
   match self {
     :open(drop_off, _, _) => drop_off.texts()
-    :propose_extra(quote) => [quote.work]
+    :propose_extra(quote) | :add_repair(quote, _) => [quote.work]
     :replace_code(_, replacement) => [replacement.identity_check]
     else => []
   }
@@ -54,6 +55,8 @@ fn reply_to(edit state: State, id: Str, call: Call) -> Outcome {
       :ticket(save_change(edit state, id, it => it.propose_extra(quote), call.texts()))
     :record_answer(number, answer) =>
       :ticket(save_change(edit state, id, it => it.record_answer(number, answer)))
+    :add_repair(quote, stamp) =>
+      :ticket(save_change(edit state, id, it => it.add_repair(quote, stamp), call.texts()))
     :replace_code(hash, replacement) =>
       :ticket(save_change(edit state, id, it => it.replace_code(hash, replacement), call.texts()))
     :pick_up(code, stamp) =>

@@ -123,6 +123,7 @@ fn play_with_other_codes(edit worlds: two_worlds.Worlds) {
     }
 
     _ = cobbler().post("{slips[0].path()}/extras", quote("left", text, "4"))
+    _ = signed_in("bo").post("{slips[0].path()}/repairs", quote("left", text, "4"))
     for slip in [slips[1], slips[5]] {
       check = json.object().put("identity_check", text).finish()
       _ = signed_in("bo").post("{slip.path()}/claim-code", check)
@@ -149,6 +150,7 @@ test "nobody but the clerk who handed them out can tell which codes the tickets 
     "POST /pickups",
     "POST /tickets",
     "POST /tickets/:id/extras",
+    "POST /tickets/:id/repairs",
     "POST /tickets/:id/claim-code",
   ])
 }

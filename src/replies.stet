@@ -7,7 +7,8 @@ import ./bill { Bill }
 import ./claim_code { CodeHash }
 import ./state { State }
 import ./ticket {
-  CodeReplacement, Consent, DropOff, Job, Place, Price, Refusal, Shoes, Stamp, Ticket, max_jobs,
+  Change, CodeReplacement, Consent, DropOff, Job, Place, Price, Refusal, Shoes, Stamp, Ticket,
+  max_jobs,
 }
 
 pub data JobReply {
@@ -29,6 +30,7 @@ pub data TicketReply is Json {
   opened: Stamp,
   collected: Stamp?,
   code_replacements: List<CodeReplacement>,
+  changes: List<Change>,
 }
 
 pub fn TicketReply.of(id: Str, ticket: Ticket) -> TicketReply {
@@ -38,9 +40,9 @@ pub fn TicketReply.of(id: Str, ticket: Ticket) -> TicketReply {
   claim result.customer == ticket.customer and result.description == ticket.description
   claim result.shoes == ticket.shoes
 
-  // No stamp or change of code is hidden.
+  // No stamp, change of code or change to the work is hidden.
   claim result.opened == ticket.opened and result.collected == ticket.collected
-  claim result.code_replacements == ticket.code_replacements
+  claim result.code_replacements == ticket.code_replacements and result.changes == ticket.changes
 
   // The price that a clerk reads out is the one that's billed, under the number that answers it.
   claim every index, job in ticket.jobs { shows_job(result.jobs[index], index + 1, job) }
@@ -68,6 +70,7 @@ pub fn TicketReply.of(id: Str, ticket: Ticket) -> TicketReply {
     opened: ticket.opened,
     collected: ticket.collected,
     code_replacements: ticket.code_replacements,
+    changes: ticket.changes,
   }
 }
 
@@ -170,7 +173,7 @@ table explain(refusal: Refusal) -> (u16, error.Sentence) {
   :not_on_bench       => (409, "The shoes aren't on the bench.")
   :work_not_done      => (409, "There's still work to do on this ticket.")
   :not_approved       => (409, "The customer hasn't approved that extra.")
-  :not_an_extra       => (409, "That repair was agreed at drop-off.")
+  :not_an_extra       => (409, "That job is a repair, and only an extra takes an answer.")
   :already_declined   => (409, "The customer has declined that extra. Propose it again.")
   :work_already_done  => (409, "That extra was approved, and has been done.")
   :ticket_closed      => (409, "The shoes have been collected.")

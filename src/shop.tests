@@ -39,6 +39,11 @@ pub fn brogues() -> Text {
   drop_off("pair", [quote("left", "new heel", "12.50"), quote("right", "new sole", "18")])
 }
 
+// A pair with two jobs on both shoes, for 84.50 in all.
+pub fn boots() -> Text {
+  drop_off("pair", [quote("pair", "heels", "24.50"), quote("pair", "soles", "60.00")])
+}
+
 // What the customer leaves with.
 pub data Slip { id: Text, code: Text }
 
@@ -55,6 +60,20 @@ pub fn Slip.propose(self, shoes: Str, price: Str) -> Reply {
 
 pub fn Slip.answer(self, number: Int, answer: Str) -> Reply {
   clerk().post("{@path()}/jobs/{number}/answer", json.object().put("answer", answer).finish())
+}
+
+pub fn Slip.add_repair(self, shoes: Str, price: Str, work: Str = "new lace") -> Reply {
+  clerk().post("{@path()}/repairs", quote(shoes, work, price))
+}
+
+// The JSON of each entry in the ticket's record, with just a name for its stamp.
+pub fn Slip.changes(self) -> List<Text> {
+  ticket = clerk().get(@path())
+  List.filled_by(ticket.int_at("changes.size"), index => {
+    entry = "changes.{index}"
+    ticket.json_at(entry)
+      .replace(ticket.json_at("{entry}.stamp"), ticket.json_at("{entry}.stamp.by"))
+  })
 }
 
 // Takes the shoes to the bench, does these jobs, and marks the shoes ready.

@@ -5,7 +5,7 @@ import server/saved_state { Tx }
 import server/store
 import ./claim_code { ClaimCode, CodeHash, holds_code }
 import ./staff { cobbler_role, counter_role }
-import ./ticket { Consent, Job, Place, Quote, Stamp, Ticket }
+import ./ticket { Change, Consent, Job, Place, Quote, Stamp, Ticket }
 
 // What a name is found by: each of its words once, or just "" if it has none.
 pub fn customer_keys(name: Str) -> List<Text> {
@@ -100,16 +100,19 @@ pub State is saved_state.Stored {
     proved require kept_in_order
 
     stays_ready = all_edits(before, after, (was, now) => {
-      not (was.place == :ready and now.place == :shelf) or has_new_yes(was, now)
+      not (was.place == :ready and now.place == :shelf) or has_new_work(was, now)
     })
 
-    kept_stays_ready =
-      tx.keeps_rule("ready shoes go back only after a yes to an extra", stays_ready)
+    kept_stays_ready = tx.keeps_rule("ready shoes go back only for more work", stays_ready)
     proved require kept_stays_ready
 
     terms_hold = all_edits(before, after, keeps_terms)
     kept_terms_hold = tx.keeps_rule("the customer's terms don't change", terms_hold)
     proved require kept_terms_hold
+
+    work_on_record = all_edits(before, after, records_work_changes)
+    kept_work_on_record = tx.keeps_rule("every change to the work stays on record", work_on_record)
+    proved require kept_work_on_record
 
     work_in_order = tickets.all_changes(before.tickets, (_, was, now) => {
       if now is some(later) { may_mark_done(was, later) } else { true }
@@ -148,14 +151,32 @@ fn records_code_change(was: Ticket, now: Ticket) -> Bool {
     and (now.code_hash == was.code_hash or now.code_replacements.size > count)
 }
 
+// No entry is removed or edited, and no repair is added without a new one.
+fn records_work_changes(was: Ticket, now: Ticket) -> Bool {
+  now.changes.first_items(was.changes.size) == was.changes
+    and every index in 0..now.jobs.size { records_job(was, now, index) }
+}
+
+fn records_job(was: Ticket, now: Ticket, index: Int) -> Bool {
+  index < was.jobs.size
+    or now.jobs[index].consent == :unanswered
+    or adds_entry(was, now, entry => entry.kind == :added and entry.job == index + 1)
+}
+
+fn adds_entry(was: Ticket, now: Ticket, fits: fn(Change) -> Bool) -> Bool {
+  any index in was.changes.size..now.changes.size { fits(now.changes[index]) }
+}
+
 // Whether each stamp that this change adds is `stamp`.
 fn has_true_stamps(was: Ticket?, now: Ticket, stamp: Stamp) -> Bool {
-  first_new = was?.code_replacements.size else 0
+  first_new_code = was?.code_replacements.size else 0
+  first_new_change = was?.changes.size else 0
   (was is not none or now.opened == stamp)
     and (now.collected is none or now.collected == stamp)
-    and every index in first_new..now.code_replacements.size {
+    and every index in first_new_code..now.code_replacements.size {
       now.code_replacements[index].stamp == stamp
     }
+    and every index in first_new_change..now.changes.size { now.changes[index].stamp == stamp }
 }
 
 fn may_move(from: Place?, to: Place?) -> Bool {
@@ -165,25 +186,30 @@ fn may_move(from: Place?, to: Place?) -> Bool {
       | (some(:bench), some(:shelf))
       | (some(:bench), some(:ready))
       | (some(:ready), some(:collected))
-      | (some(:ready), some(:shelf)) => true  // That last one follows a late yes to an extra.
+      | (some(:ready), some(:shelf)) => true  // That last one is for more work.
     else => from == to
   }
 }
 
-fn has_new_yes(was: Ticket, now: Ticket) -> Bool {
-  any index in 0..min(was.jobs.size, now.jobs.size) {
-    was.jobs[index].consent == :unanswered and now.jobs[index].consent == :approved
+// Whether there's a first yes to an extra, or an added repair.
+fn has_new_work(was: Ticket, now: Ticket) -> Bool {
+  any index in 0..now.jobs.size {
+    if index < was.jobs.size {
+      was.jobs[index].consent == :unanswered and now.jobs[index].consent == :approved
+    } else {
+      now.jobs[index].consent == :agreed
+    }
   }
 }
 
-// No job is dropped or repriced, and one that's added has to wait for the customer's answer.
+// No job is dropped or repriced, and an extra that's added has to wait for the customer's answer.
 fn keeps_terms(was: Ticket, now: Ticket) -> Bool {
   now.shoes == was.shoes and now.jobs.size >= was.jobs.size and every index in 0..now.jobs.size {
     job = now.jobs[index]
     if index < was.jobs.size {
       job.quote == was.jobs[index].quote and may_become(was.jobs[index].consent, job.consent)
     } else {
-      job.consent == :unanswered
+      job.consent is :agreed | :unanswered
     }
   }
 }
@@ -219,6 +245,7 @@ fn State.would_store_code(self, was: Ticket?, now: Ticket) -> Bool {
     code_hash: _,
     place: _,
     collected: _,
+    changes: _,
   } = now
 
   @is_new_with_code(was?.customer, customer)
@@ -258,7 +285,7 @@ fn State.is_working(self, code: ClaimCode) -> Bool {
   @tickets.find(it => it.code, code.hash()) is some((_, found)) and found.place != :collected
 }
 
-// What only counter staff may change: the bill, the customer's answers, the code and its record,
+// What only counter staff may change: the bill, the customer's answers, the code, the records,
 // and whether the shoes have left.
 data CounterFacts {
   billed: List<Quote>,
@@ -266,6 +293,7 @@ data CounterFacts {
   declined: List<Int>,
   code_hash: CodeHash,
   replacement_count: Int,
+  change_count: Int,
   has_left: Bool,
 }
 
@@ -277,6 +305,7 @@ fn counter_facts(stored: Ticket?) -> CounterFacts? {
     declined: jobs_where(stored, job => job.consent == :declined),
     code_hash: ticket.code_hash,
     replacement_count: ticket.code_replacements.size,
+    change_count: ticket.changes.size,
     has_left: ticket.place == :collected,
   }
 }

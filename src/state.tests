@@ -86,6 +86,12 @@ test "no code is changed off the record, and no entry is dropped or rewritten" {
   expect broken(counter_role, was, now) == "every change of code stays on record"
 }
 
+fn Ticket.with_repair(self, by: Stamp = stamp) -> Ticket {
+  var ticket = copy self
+  ticket.add_repair(heel(), by)
+  ticket
+}
+
 test "nothing is stamped with another's name or another time" {
   forged = false_stamp()
   var collected = at(:ready)
@@ -94,6 +100,7 @@ test "nothing is stamped with another's name or another time" {
     (none, Ticket.open(boots(), [0; 32], forged)),
     (opened(), recoded([(1, "passport")], by: forged)),
     (at(:ready), collected),
+    (opened(), opened().with_repair(by: forged)),
   )
   expect broken(counter_role, was, now) == "a stamp says who made the change, and when"
 }
@@ -129,18 +136,27 @@ test "ready shoes don't go back for nothing, for a no, or for a yes that was giv
     (with_extra([]).repaired([1]), with_extra([:no])),
     (with_extra([:yes]).repaired([1, 2]), with_extra([:yes])),
   )
-  expect broken(counter_role, was, now) == "ready shoes go back only after a yes to an extra"
+  expect broken(counter_role, was, now) == "ready shoes go back only for more work"
 }
 
 test "nothing is repriced, dropped, slipped in or taken back from a no" {
   (was, now) = each(
     (opened([heel(10)]), opened([heel(11)])),
     (opened([heel(), heel()]), opened([heel()])),
-    (opened([heel()]), opened([heel(), heel()])),
     (at(:on_bench), at(:approved)),
     (at(:declined), at(:approved)),
   )
   expect broken(counter_role, was, now) == "the customer's terms don't change"
+}
+
+test "the work isn't changed off the record, and no entry is removed or rewritten" {
+  (was, now) = each(
+    (opened([heel()]), opened([heel(), heel()])),
+    (opened([heel()]), opened([heel(), heel()]).with_repair()),
+    (opened().with_repair(), opened([heel(), heel()])),
+    (opened().with_repair(by: false_stamp()), opened().with_repair()),
+  )
+  expect broken(counter_role, was, now) == "every change to the work stays on record"
 }
 
 // A ticket with two repairs, which is on the bench with these jobs done.
@@ -194,6 +210,7 @@ test "each role does only its own work" {
     (counter_role, with_extra([]), with_extra([:no])),
     (counter_role, with_extra([]).repaired([1]), with_extra([]).repaired([1]).after_yes(2)),
     (counter_role, at(:ready), at(:collected)),
+    (counter_role, at(:ready), at(:ready).with_repair()),
     (cobbler_role, at(:new), at(:on_bench)),
     (cobbler_role, at(:on_bench), at(:new)),
     (cobbler_role, at(:on_bench), at(:proposed)),

@@ -19,7 +19,7 @@ pub data Stamp is Json { by: Text, at: Moment }
 // A piece of work and its price. The price of work on a pair is for both shoes.
 pub data Quote is Json { shoes: Shoes, work: Words, price: Price }
 
-// A repair is agreed at drop-off. The other three are for an extra.
+// A repair is agreed at the counter. The other three are for an extra.
 pub type Consent = agreed | unanswered | approved | declined
 pub type Answer = yes | no
 
@@ -34,6 +34,11 @@ pub table Consent.is_given(self) -> Bool {
 // A new code gets round the need for the old one, so the ticket keeps who gave it out, and how they
 // knew the customer.
 pub data CodeReplacement is Json { stamp: Stamp, identity_check: Words }
+
+pub type ChangeKind = added
+
+// An entry in a ticket's record of what has changed since drop-off. `job` is a job's number.
+pub data Change is Json { kind: ChangeKind, stamp: Stamp, job: Int? = none }
 
 pub type Refusal =
   | no_repairs
@@ -65,6 +70,7 @@ pub type Ticket {
   pub readonly place: Place = :shelf,
   pub readonly collected: Stamp? = none,
   pub readonly code_replacements: List<CodeReplacement> = [],
+  pub readonly changes: List<Change> = [],
 }
   claim (@place == :collected) == (@collected is not none)
   claim @jobs.size <= max_jobs
@@ -104,6 +110,7 @@ pub fn Ticket.open(drop_off: DropOff, code_hash: CodeHash, opened: Stamp) -> Tic
       and result.shoes == drop_off.shoes
       and result.opened == opened
       and result.code_replacements.is_empty()
+      and result.changes.is_empty()
   }
 
   // Its jobs are the repairs as they were entered, and all are still to do.
@@ -184,10 +191,33 @@ pub fn Ticket.propose_extra(edit self, quote: Quote) {
   claim if succeeds { @jobs == old @jobs + [Job { quote, consent: :unanswered }] }
   claim self == Ticket { ..old self, jobs: @jobs }
 
+  @check_new_job(quote)
+  @jobs.push(Job { quote, consent: :unanswered })
+}
+
+pub fn Ticket.add_repair(edit self, quote: Quote, stamp: Stamp) {
+  claim succeeds
+    == (old @place != :collected
+      and old @jobs.size < max_jobs
+      and (@shoes == :pair or quote.shoes == @shoes))
+  claim if succeeds {
+    @jobs == old @jobs + [Job { quote, consent: :agreed }]
+      and @changes == old @changes + [Change { kind: :added, stamp, job: @jobs.size }]
+      and @place == if old @place == :ready { :shelf } else { old @place }
+  }
+
+  claim self == Ticket { ..old self, jobs: @jobs, place: @place, changes: @changes }
+
+  @check_new_job(quote)
+  if @place == :ready { @place = :shelf }  // There's more work to do.
+  @jobs.push(Job { quote, consent: :agreed })
+  @changes.push(Change { kind: :added, stamp, job: @jobs.size })
+}
+
+fn Ticket.check_new_job(self, quote: Quote) {
   if @place == :collected { fail Refusal.ticket_closed }
   if not @shoes.include(quote.shoes) { fail Refusal.shoe_not_on_ticket }
   if @jobs.size == max_jobs { fail Refusal.too_many_jobs }
-  @jobs.push(Job { quote, consent: :unanswered })
 }
 
 // A yes can be withdrawn until the work is done. A no is final, so a late or repeated yes can't

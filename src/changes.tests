@@ -1,0 +1,68 @@
+// Changing the work after drop-off.
+import tasks
+import server/scenarios
+import ./shop {
+  boots, clerk, cobbler, drop_off, enter_code, open, quote, refusal, signed_in, with_shop,
+}
+
+with scenarios
+
+test "an added repair is agreed at once, is on record, and sends ready shoes back to the shelf" {
+  with_shop(() => {
+    slip = open(boots())
+    slip.repair([1, 2])
+    expect clerk().get(slip.path()).json_at("changes") == "[]"
+
+    added = slip.add_repair("left", "3.00")
+    expect added.status() == 200 and added.text_at("place") == "shelf"
+    expect added.json_at("jobs.2")
+      == `{"number":3,"shoes":"left","work":"new lace","price":3.00,"consent":"agreed","done":false}`
+    expect slip.changes() == [`{"kind":"added","stamp":"ann","job":3}`]
+    expect cobbler().get("/tickets").json_at("tickets.0.changes") == added.json_at("changes")
+    expect refusal(enter_code(clerk(), slip.code)) == "409 not_ready"
+
+    slip.repair([3])
+    expect enter_code(clerk(), slip.code).json_at("total") == "87.50"
+    expect refusal(slip.add_repair("left", "3")) == "409 ticket_closed"
+  })
+}
+
+test "an added repair leaves shoes on the bench, holds them up, and takes no answer" {
+  with_shop(() => {
+    slip = open(boots())
+    for step in ["bench", "jobs/1/done", "jobs/2/done"] {
+      _ = cobbler().post("{slip.path()}/{step}", "")
+    }
+
+    expect slip.add_repair("pair", "3").text_at("place") == "bench"
+    expect refusal(cobbler().post("{slip.path()}/ready", "")) == "409 work_not_done"
+    expect refusal(slip.answer(3, "no")) == "409 not_an_extra"
+  })
+}
+
+test "an added repair has an extra's limits" {
+  with_shop(() => {
+    slip = open(drop_off("left", List.filled(99, quote("left", "heel", "5"))))
+    expect refusal(slip.add_repair("right", "4")) == "400 shoe_not_on_ticket"
+    expect refusal(slip.add_repair("left", "1000000.01")) == "400 bad_request"
+    expect slip.add_repair("left", "4").int_at("jobs.size") == 100
+    expect refusal(slip.add_repair("left", "4")) == "400 too_many_jobs"
+    expect slip.changes().size == 1
+  })
+}
+
+test "when a pickup races an added repair, the shoes leave without that charge or they stay" {
+  with_shop(() => {
+    slip = open(boots())
+    slip.repair([1, 2])
+    (picked_up, added) = simulate(only: [], () => {
+      tasks.all(() => enter_code(signed_in("bo"), slip.code), () => slip.add_repair("left", "3"))
+    })
+
+    if picked_up.status() == 200 {
+      expect picked_up.json_at("total") == "84.50" and refusal(added) == "409 ticket_closed"
+    } else {
+      expect refusal(picked_up) == "409 not_ready" and added.text_at("place") == "shelf"
+    }
+  })
+}
