@@ -66,3 +66,56 @@ test "when a pickup races an added repair, the shoes leave without that charge o
     }
   })
 }
+
+test "a dropped repair is on record once, isn't billed, and doesn't hold the shoes up" {
+  with_shop(() => {
+    slip = open(boots())
+    path = slip.path()
+    for step in ["bench", "jobs/1/done"] { _ = cobbler().post("{path}/{step}", "") }
+
+    expect refusal(slip.drop(1)) == "409 work_already_done"
+    for _ in 0..2 { expect slip.drop(2).text_at("jobs.1.consent") == "dropped" }
+    expect slip.changes() == [`{"kind":"dropped","stamp":"ann","job":2,"reason":"too dear"}`]
+    expect refusal(cobbler().post("{path}/jobs/2/done", "")) == "409 not_approved"
+    for answer in ["yes", "no"] { expect refusal(slip.answer(2, answer)) == "409 not_an_extra" }
+    expect clerk().get(path).text_at("place") == "bench"
+
+    expect cobbler().post("{path}/ready", "").status() == 200
+    bill = enter_code(clerk(), slip.code)
+    expect bill.int_at("lines.size") == 1 and bill.json_at("total") == "24.50"
+    expect refusal(slip.drop(2)) == "409 ticket_closed"
+  })
+}
+
+test "only a repair is dropped, and only for a reason" {
+  with_shop(() => {
+    slip = open(boots())
+    for _ in 0..3 { _ = slip.propose("left", "4") }
+    _ = slip.answer(3, "yes")
+    _ = slip.answer(4, "no")
+    for number in 3..=5 { expect refusal(slip.drop(number)) == "409 not_a_repair" }
+    for number in [0, 6] { expect refusal(slip.drop(number)) == "404 no_such_job" }
+    for reason in ["", " ", "a".repeat(501)] { expect slip.drop(1, reason).status() == 400 }
+    expect clerk().post("{slip.path()}/jobs/1/drop", "\{}").status() == 400
+    expect slip.changes().is_empty()
+  })
+}
+
+test "when a drop races the cobbler who finishes that job, it's billed just if it was done" {
+  with_shop(() => {
+    slip = open(boots())
+    path = slip.path()
+    _ = cobbler().post("{path}/bench", "")
+    (dropped, finished) = simulate(only: [], () => {
+      tasks.all(() => slip.drop(2), () => cobbler().post("{path}/jobs/2/done", ""))
+    })
+
+    total = clerk().get("{path}/bill").json_at("total")
+    if dropped.status() == 200 {
+      expect refusal(finished) == "409 not_approved" and total == "24.50"
+    } else {
+      expect refusal(dropped) == "409 work_already_done" and finished.status() == 200
+      expect total == "84.50"
+    }
+  })
+}

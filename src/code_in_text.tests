@@ -124,6 +124,16 @@ test "any other refusal comes before the one for a code" {
   })
 }
 
+test "a drop's reason can't hold a working code, even when the drop would change nothing" {
+  with_shop(() => {
+    slip = open(brogues())
+    expect refusal(slip.drop(3, slip.code)) == "404 no_such_job"
+    expect refusal(slip.drop(2, slip.code)) == "400 code_in_text"
+    expect slip.drop(2).status() == 200
+    expect refusal(slip.drop(2, slip.code)) == "400 code_in_text"
+  })
+}
+
 test "when an extra that quotes a code races its replacement, it's saved only if it comes second" {
   with_shop(() => {
     slip = open(brogues())

@@ -16,6 +16,7 @@ pub fn add_routes(edit router: http.Router<Text>) {
   router.write("POST /tickets", open_ticket)
   router.write("POST /tickets/:id/jobs/:number/answer", record_answer)
   router.write("POST /tickets/:id/repairs", add_repair)
+  router.write("POST /tickets/:id/jobs/:number/drop", drop_repair)
   router.write("POST /pickups", pick_up)
   router.write("POST /tickets/:id/claim-code", replace_code)
 }
@@ -54,6 +55,19 @@ fn add_repair(clerk: Clerk, request: Request, id: Str, quote: Quote) -> Response
     change_ticket(edit state, id, ticket => ticket.add_repair(quote, stamp(tx)), new_texts: [
       quote.work,
     ])
+  })
+}
+
+data Dropped is Json { reason: Words }
+
+fn drop_repair(clerk: Clerk, request: Request, id: Str, number: Int, body: Dropped) -> Response {
+  database.write(request, clerk.caller, (state, tx) => {
+    change_ticket(
+      edit state,
+      id,
+      ticket => ticket.drop_repair(number, body.reason, stamp(tx)),
+      new_texts: [body.reason],
+    )
   })
 }
 

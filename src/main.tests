@@ -12,7 +12,8 @@ fn set_up(_name: Str) -> Customer {
   for _ in 0..3 { _ = slip.propose("left", "4") }
   _ = slip.answer(3, "yes")
   _ = slip.answer(4, "no")
-  _ = slip.add_repair("left", "3")
+  for _ in 0..2 { _ = slip.add_repair("left", "3") }
+  _ = slip.drop(7)
   slip.repair([1, 2, 3, 6])
   code = slip.replace_code().text_at("claim_code")
   expect enter_code(clerk(), code).status() == 200
@@ -31,7 +32,7 @@ table audience(route: Str) -> Audience? {
   "GET /tickets" or "GET /tickets/:id" or "GET /tickets/:id/bill" => :all_staff
   "POST /tickets" or "POST /pickups" => :counter_staff
   "POST /tickets/:id/jobs/:number/answer" or "POST /tickets/:id/claim-code" => :counter_staff
-  "POST /tickets/:id/repairs"        => :counter_staff
+  "POST /tickets/:id/repairs" or "POST /tickets/:id/jobs/:number/drop" => :counter_staff
   "POST /tickets/:id/bench" or "POST /tickets/:id/shelf" or "POST /tickets/:id/ready" => :cobblers
   "POST /tickets/:id/extras" or "POST /tickets/:id/jobs/:number/done" => :cobblers
   else                               => none
@@ -41,7 +42,7 @@ test "each route lets in just those whom it's for" {
   with_shop(() => {
     id = open(brogues()).id
     routes = served_routes()
-    expect routes.size == 14
+    expect routes.size == 15
     for (method, pattern) in routes {
       meant_for = audience("{method} {pattern}") else panic("who may call {method} {pattern}?")
       path = pattern.replace(":id", id).replace(":number", "1")
@@ -65,6 +66,7 @@ test "no route releases ready shoes to a caller who hasn't got their code" {
     `{"code":"0000-0000-0000"}`,
     `{"identity_check":"passport"}`,
     `{"answer":"no"}`,
+    `{"reason":"too dear"}`,
     quote("left", "dye", "4"),
   ]
 

@@ -6,7 +6,7 @@ import ./claim_code { ClaimCode, CodeHash, holds_code }
 import ./pickup
 import ./replies { TicketReply, bill_reply, refused, save_change, save_new, ticket_reply }
 import ./state { State }
-import ./ticket { Answer, CodeReplacement, DropOff, Quote, Stamp, Ticket }
+import ./ticket { Answer, CodeReplacement, DropOff, Quote, Stamp, Ticket, Words }
 
 // Each route that reads a stored ticket, with its inputs. Add a case for each new one. The list of
 // tickets is left to privacy.tests, since a proof can't compare two walks of a table.
@@ -21,6 +21,7 @@ pub type Call =
   | propose_extra(Quote)
   | record_answer(Int, Answer)
   | add_repair(Quote, Stamp)
+  | drop_repair(Int, Words, Stamp)
   | replace_code(CodeHash, CodeReplacement)
   | pick_up(ClaimCode, Stamp)
 
@@ -28,6 +29,7 @@ fn Call.texts(self) -> List<Text> {
   match self {
     :open(drop_off, _, _) => drop_off.texts()
     :propose_extra(quote) | :add_repair(quote, _) => [quote.work]
+    :drop_repair(_, reason, _) => [reason]
     :replace_code(_, replacement) => [replacement.identity_check]
     else => []
   }
@@ -57,6 +59,9 @@ fn reply_to(edit state: State, id: Str, call: Call) -> Outcome {
       :ticket(save_change(edit state, id, it => it.record_answer(number, answer)))
     :add_repair(quote, stamp) =>
       :ticket(save_change(edit state, id, it => it.add_repair(quote, stamp), call.texts()))
+    :drop_repair(number, reason, stamp) => :ticket(
+      save_change(edit state, id, it => it.drop_repair(number, reason, stamp), call.texts())
+    )
     :replace_code(hash, replacement) =>
       :ticket(save_change(edit state, id, it => it.replace_code(hash, replacement), call.texts()))
     :pick_up(code, stamp) =>

@@ -124,6 +124,11 @@ fn play_with_other_codes(edit worlds: two_worlds.Worlds) {
 
     _ = cobbler().post("{slips[0].path()}/extras", quote("left", text, "4"))
     _ = signed_in("bo").post("{slips[0].path()}/repairs", quote("left", text, "4"))
+    reason = json.object().put("reason", text).finish()
+    for slip in slips {
+      _ = signed_in("bo").post("{slip.path()}/jobs/2/drop", reason)
+    }
+
     for slip in [slips[1], slips[5]] {
       check = json.object().put("identity_check", text).finish()
       _ = signed_in("bo").post("{slip.path()}/claim-code", check)
@@ -151,6 +156,7 @@ test "nobody but the clerk who handed them out can tell which codes the tickets 
     "POST /tickets",
     "POST /tickets/:id/extras",
     "POST /tickets/:id/repairs",
+    "POST /tickets/:id/jobs/:number/drop",
     "POST /tickets/:id/claim-code",
   ])
 }

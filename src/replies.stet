@@ -172,10 +172,11 @@ table explain(refusal: Refusal) -> (u16, error.Sentence) {
   :not_on_shelf       => (409, "The shoes aren't on the shelf.")
   :not_on_bench       => (409, "The shoes aren't on the bench.")
   :work_not_done      => (409, "There's still work to do on this ticket.")
-  :not_approved       => (409, "The customer hasn't approved that extra.")
+  :not_approved       => (409, "That job isn't an agreed repair or an approved extra.")
   :not_an_extra       => (409, "That job is a repair, and only an extra takes an answer.")
+  :not_a_repair       => (409, "That job is an extra, and only a repair can be dropped.")
   :already_declined   => (409, "The customer has declined that extra. Propose it again.")
-  :work_already_done  => (409, "That extra was approved, and has been done.")
+  :work_already_done  => (409, "That job has already been done.")
   :ticket_closed      => (409, "The shoes have been collected.")
   :unknown_code       => (404, "No ticket has that claim code.")
   :code_used          => (409, "That claim code has been used.")

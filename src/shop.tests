@@ -66,6 +66,10 @@ pub fn Slip.add_repair(self, shoes: Str, price: Str, work: Str = "new lace") -> 
   clerk().post("{@path()}/repairs", quote(shoes, work, price))
 }
 
+pub fn Slip.drop(self, number: Int, reason: Str = "too dear") -> Reply {
+  clerk().post("{@path()}/jobs/{number}/drop", json.object().put("reason", reason).finish())
+}
+
 // The JSON of each entry in the ticket's record, with just a name for its stamp.
 pub fn Slip.changes(self) -> List<Text> {
   ticket = clerk().get(@path())

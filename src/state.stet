@@ -151,16 +151,20 @@ fn records_code_change(was: Ticket, now: Ticket) -> Bool {
     and (now.code_hash == was.code_hash or now.code_replacements.size > count)
 }
 
-// No entry is removed or edited, and no repair is added without a new one.
+// No entry is removed or edited, and no repair is added or dropped without a new one.
 fn records_work_changes(was: Ticket, now: Ticket) -> Bool {
   now.changes.first_items(was.changes.size) == was.changes
     and every index in 0..now.jobs.size { records_job(was, now, index) }
 }
 
 fn records_job(was: Ticket, now: Ticket, index: Int) -> Bool {
-  index < was.jobs.size
-    or now.jobs[index].consent == :unanswered
+  job = now.jobs[index]
+  earlier = was.jobs.get(index) else return job.consent == :unanswered
     or adds_entry(was, now, entry => entry.kind == :added and entry.job == index + 1)
+
+  job.consent != :dropped
+    or earlier.consent == :dropped
+    or adds_entry(was, now, entry => entry.kind == :dropped and entry.job == index + 1)
 }
 
 fn adds_entry(was: Ticket, now: Ticket, fits: fn(Change) -> Bool) -> Bool {
@@ -202,7 +206,7 @@ fn has_new_work(was: Ticket, now: Ticket) -> Bool {
   }
 }
 
-// No job is dropped or repriced, and an extra that's added has to wait for the customer's answer.
+// No job is removed or repriced, and an extra that's added has to wait for the customer's answer.
 fn keeps_terms(was: Ticket, now: Ticket) -> Bool {
   now.shoes == was.shoes and now.jobs.size >= was.jobs.size and every index in 0..now.jobs.size {
     job = now.jobs[index]
@@ -215,6 +219,7 @@ fn keeps_terms(was: Ticket, now: Ticket) -> Bool {
 }
 
 table may_become(was: Consent, now: Consent) -> Bool {
+  :agreed     | :dropped               => true
   :unanswered | :approved or :declined => true
   :approved   | :declined              => true
   _           | _                      => was == now
@@ -240,12 +245,12 @@ fn State.would_store_code(self, was: Ticket?, now: Ticket) -> Bool {
     description,
     jobs,
     code_replacements,
+    changes,
     shoes: _,
     opened: _,
     code_hash: _,
     place: _,
     collected: _,
-    changes: _,
   } = now
 
   @is_new_with_code(was?.customer, customer)
@@ -258,6 +263,10 @@ fn State.would_store_code(self, was: Ticket?, now: Ticket) -> Bool {
         was?.code_replacements.get(index)?.identity_check,
         code_replacements[index].identity_check,
       )
+    }
+    or any index in 0..changes.size {
+      changes[index].reason is some(reason)
+        and @is_new_with_code(was?.changes.get(index)?.reason, reason)
     }
 }
 
@@ -313,8 +322,8 @@ fn counter_facts(stored: Ticket?) -> CounterFacts? {
 // Only cobblers say which jobs are done, propose extras, and move shoes to or from the bench.
 fn is_cobblers_work(was: Ticket?, now: Ticket?) -> Bool {
   jobs_where(was, job => job.is_done) != jobs_where(now, job => job.is_done)
-    or jobs_where(was, job => job.consent != :agreed)
-      != jobs_where(now, job => job.consent != :agreed)
+    or jobs_where(was, job => job.consent is not :agreed | :dropped)
+      != jobs_where(now, job => job.consent is not :agreed | :dropped)
     or (now?.place != was?.place and (was?.place == :bench or now?.place is some(:bench | :ready)))
 }
 

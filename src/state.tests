@@ -1,6 +1,6 @@
 // These tests break each rule in `State.rules` on purpose. The routes never do, so nothing else
 // would notice if a rule were weakened or removed.
-import ./ticket { Answer, CodeReplacement, DropOff, Price, Words }
+import ./ticket { Answer, CodeReplacement, DropOff, Price, Words, with_changes }
 
 const stamp = Stamp { by: "ann", at: Moment.epoch() }
 
@@ -92,6 +92,12 @@ fn Ticket.with_repair(self, by: Stamp = stamp) -> Ticket {
   ticket
 }
 
+fn Ticket.after_drop(self, number: Int, reason: Words = "too dear") -> Ticket {
+  var ticket = copy self
+  ticket.drop_repair(number, reason, stamp)
+  ticket
+}
+
 test "nothing is stamped with another's name or another time" {
   forged = false_stamp()
   var collected = at(:ready)
@@ -139,22 +145,28 @@ test "ready shoes don't go back for nothing, for a no, or for a yes that was giv
   expect broken(counter_role, was, now) == "ready shoes go back only for more work"
 }
 
-test "nothing is repriced, dropped, slipped in or taken back from a no" {
+test "nothing is repriced, removed, slipped in, or taken back from a no or a drop" {
   (was, now) = each(
     (opened([heel(10)]), opened([heel(11)])),
     (opened([heel(), heel()]), opened([heel()])),
     (at(:on_bench), at(:approved)),
     (at(:declined), at(:approved)),
+    (opened().after_drop(1), opened()),
+    (with_extra([]), opened([heel(), heel()]).after_drop(2)),
   )
   expect broken(counter_role, was, now) == "the customer's terms don't change"
 }
 
 test "the work isn't changed off the record, and no entry is removed or rewritten" {
+  two = opened([heel(), heel()])
   (was, now) = each(
-    (opened([heel()]), opened([heel(), heel()])),
-    (opened([heel()]), opened([heel(), heel()]).with_repair()),
-    (opened().with_repair(), opened([heel(), heel()])),
+    (opened(), two),
+    (opened(), two.with_repair()),
+    (opened().with_repair(), two),
     (opened().with_repair(by: false_stamp()), opened().with_repair()),
+    (opened().after_drop(1), opened().after_drop(1, "in a hurry")),
+    (two, with_changes(two.after_drop(1), [])),
+    (two, with_changes(two.after_drop(1), two.after_drop(2).changes)),
   )
   expect broken(counter_role, was, now) == "every change to the work stays on record"
 }
@@ -191,6 +203,8 @@ test "no new text holds a working code, though one that's already stored may" {
   expect broken(cobbler_role, clean, once) == "no new text holds a working code"
   expect broken(cobbler_role, once, twice) == "no new text holds a working code"
   expect broken(counter_role, clean, replaced) == "no new text holds a working code"
+  expect broken(counter_role, clean, clean.after_drop(1, printed))
+    == "no new text holds a working code"
   expect broken(cobbler_role, once, moved) is none
 }
 
@@ -211,6 +225,7 @@ test "each role does only its own work" {
     (counter_role, with_extra([]).repaired([1]), with_extra([]).repaired([1]).after_yes(2)),
     (counter_role, at(:ready), at(:collected)),
     (counter_role, at(:ready), at(:ready).with_repair()),
+    (counter_role, at(:on_bench), at(:on_bench).after_drop(1)),
     (cobbler_role, at(:new), at(:on_bench)),
     (cobbler_role, at(:on_bench), at(:new)),
     (cobbler_role, at(:on_bench), at(:proposed)),

@@ -19,26 +19,26 @@ pub data Stamp is Json { by: Text, at: Moment }
 // A piece of work and its price. The price of work on a pair is for both shoes.
 pub data Quote is Json { shoes: Shoes, work: Words, price: Price }
 
-// A repair is agreed at the counter. The other three are for an extra.
-pub type Consent = agreed | unanswered | approved | declined
+// A repair is agreed at the counter, and may be dropped. The other three are for an extra.
+pub type Consent = agreed | unanswered | approved | declined | dropped
 pub type Answer = yes | no
 
 pub data Job { quote: Quote, consent: Consent, is_done: Bool = false }
 
 // Whether the customer has asked for this work.
 pub table Consent.is_given(self) -> Bool {
-  :agreed or :approved     => true
-  :unanswered or :declined => false
+  :agreed or :approved                 => true
+  :unanswered or :declined or :dropped => false
 }
 
 // A new code gets round the need for the old one, so the ticket keeps who gave it out, and how they
 // knew the customer.
 pub data CodeReplacement is Json { stamp: Stamp, identity_check: Words }
 
-pub type ChangeKind = added
+pub type ChangeKind = added | dropped
 
 // An entry in a ticket's record of what has changed since drop-off. `job` is a job's number.
-pub data Change is Json { kind: ChangeKind, stamp: Stamp, job: Int? = none }
+pub data Change is Json { kind: ChangeKind, stamp: Stamp, job: Int? = none, reason: Words? = none }
 
 pub type Refusal =
   | no_repairs
@@ -50,6 +50,7 @@ pub type Refusal =
   | work_not_done
   | not_approved
   | not_an_extra
+  | not_a_repair
   | already_declined
   | work_already_done
   | ticket_closed
@@ -78,7 +79,9 @@ pub type Ticket {
   claim every job in @jobs { @shoes == :pair or job.quote.shoes == @shoes }
   // Neither shoe is ready, or leaves the shop, until the work on both is done.
   claim if @place is :ready | :collected {
-    every job in @jobs { job.is_done or job.consent is :unanswered | :declined }
+    every job in @jobs {
+      job.is_done or job.consent is :unanswered | :declined | :dropped
+    }
   }
   // No work is recorded as done unless the customer asked for it.
   claim every job in @jobs {
@@ -174,8 +177,10 @@ pub fn Ticket.finish_job(edit self, number: Int) {
 pub fn Ticket.move_to_ready(edit self) {
   // Nothing but unfinished work keeps shoes on the bench. An extra that nobody answers doesn't.
   claim succeeds
-    == (old @place == :bench
-      and every job in old @jobs { job.is_done or job.consent is :unanswered | :declined })
+    == (old @place == :bench and every job in old @jobs {
+      job.is_done or job.consent is :unanswered | :declined | :dropped
+    })
+
   claim if succeeds { self == Ticket { ..old self, place: :ready } }
 
   if @place != :bench { fail Refusal.not_on_bench }
@@ -249,7 +254,7 @@ pub fn Ticket.record_answer(edit self, number: Int, answer: Answer) {
   index = @index_of(number)
   Job { consent, is_done, .. } = @jobs[index]
   if @place == :collected { fail Refusal.ticket_closed }
-  if consent == :agreed { fail Refusal.not_an_extra }
+  if consent is :agreed | :dropped { fail Refusal.not_an_extra }
 
   match answer {
     :yes => {
@@ -266,11 +271,45 @@ pub fn Ticket.record_answer(edit self, number: Int, answer: Answer) {
 
 spec fn takes_answer(job: Job, answer: Answer) -> Bool {
   match job.consent {
-    :agreed => false
+    :agreed | :dropped => false
     :unanswered => true
     :approved => answer == :yes or not job.is_done
     :declined => answer == :no
   }
+}
+
+pub fn Ticket.drop_repair(edit self, number: Int, reason: Words, stamp: Stamp) {
+  claim succeeds
+    == (old @place != :collected
+      and 1 <= number <= old @jobs.size
+      and (old @jobs)[number - 1].consent is :agreed | :dropped
+      and not (old @jobs)[number - 1].is_done)
+  claim if succeeds {
+    @jobs[number - 1] == Job { ..(old @jobs)[number - 1], consent: :dropped }
+  }
+
+  // Only the first drop goes on record.
+  claim if succeeds {
+    if (old @jobs)[number - 1].consent == :dropped {
+      @changes == old @changes
+    } else {
+      @changes == old @changes + [Change { kind: :dropped, stamp, job: number, reason }]
+    }
+  }
+
+  // The shoes don't move, and no other job changes.
+  claim self == Ticket { ..old self, jobs: @jobs, changes: @changes }
+  claim @jobs.size == old @jobs.size
+  claim every index in 0..@jobs.size { index + 1 == number or @jobs[index] == (old @jobs)[index] }
+
+  index = @index_of(number)
+  Job { consent, is_done, .. } = @jobs[index]
+  if @place == :collected { fail Refusal.ticket_closed }
+  if consent == :dropped { return }
+  if consent != :agreed { fail Refusal.not_a_repair }
+  if is_done { fail Refusal.work_already_done }
+  @jobs[index].consent = :dropped
+  @changes.push(Change { kind: :dropped, stamp, job: number, reason })
 }
 
 // Whether this is `before` once it has been collected, with nothing else changed.
