@@ -46,6 +46,7 @@ One ticket, from drop-off to pickup:
 | `POST /tickets/:id/jobs/:number/answer` | counter | `answer`: `yes` or `no` | The ticket |
 | `POST /tickets/:id/repairs` | counter | `shoes`, `work`, `price` | The ticket |
 | `POST /tickets/:id/jobs/:number/drop` | counter | `reason` | The ticket |
+| `POST /tickets/:id/jobs/:number/price` | counter | `price`, `reason` | The ticket |
 | `POST /tickets/:id/claim-code` | counter | `identity_check`: how you know the customer | 201, the ticket and a new `claim_code`, which cancels the lost one |
 | `POST /pickups` | counter | `code` | The bill. The ticket is closed |
 | `POST /tickets/:id/bench` | cobbler | | The ticket |

@@ -1,18 +1,16 @@
 import server/scenarios
-import ./shop { Slip, brogues, clerk, drop_off, open, quote, with_shop }
+import ./shop { brogues, clerk, drop_off, open, quote, with_shop }
 
 with scenarios
-
-fn total(slip: Slip) -> Text { clerk().get("{slip.path()}/bill").json_at("total") }
 
 test "an extra is on the bill only while it's approved" {
   with_shop(() => {
     slip = open(brogues())
     for price in ["4.25", "100", "1000"] { _ = slip.propose("left", price) }
-    expect total(slip) == "30.50"
+    expect slip.total() == "30.50"
     _ = slip.answer(3, "yes")
     _ = slip.answer(4, "yes")
-    expect total(slip) == "134.75"
+    expect slip.total() == "134.75"
     _ = slip.answer(4, "no")
 
     bill = clerk().get("{slip.path()}/bill")
@@ -25,6 +23,6 @@ test "an extra is on the bill only while it's approved" {
 test "the largest bill is exact" {
   with_shop(() => {
     slip = open(drop_off("pair", List.filled(100, quote("pair", "gild", "999999.99"))))
-    expect total(slip) == "99999999.00"
+    expect slip.total() == "99999999.00"
   })
 }

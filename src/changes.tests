@@ -77,6 +77,7 @@ test "a dropped repair is on record once, isn't billed, and doesn't hold the sho
     for _ in 0..2 { expect slip.drop(2).text_at("jobs.1.consent") == "dropped" }
     expect slip.changes() == [`{"kind":"dropped","stamp":"ann","job":2,"reason":"too dear"}`]
     expect refusal(cobbler().post("{path}/jobs/2/done", "")) == "409 not_approved"
+    for price in ["50.00", "60.00"] { expect refusal(slip.correct(2, price)) == "409 not_approved" }
     for answer in ["yes", "no"] { expect refusal(slip.answer(2, answer)) == "409 not_an_extra" }
     expect clerk().get(path).text_at("place") == "bench"
 
@@ -110,12 +111,99 @@ test "when a drop races the cobbler who finishes that job, it's billed just if i
       tasks.all(() => slip.drop(2), () => cobbler().post("{path}/jobs/2/done", ""))
     })
 
-    total = clerk().get("{path}/bill").json_at("total")
     if dropped.status() == 200 {
-      expect refusal(finished) == "409 not_approved" and total == "24.50"
+      expect refusal(finished) == "409 not_approved" and slip.total() == "24.50"
     } else {
       expect refusal(dropped) == "409 work_already_done" and finished.status() == 200
-      expect total == "84.50"
+      expect slip.total() == "84.50"
+    }
+  })
+}
+
+// What `Slip.changes` shows for a correction.
+fn repriced(by: Str, number: Int, from: Str, to: Str) -> Text {
+  `{"kind":"repriced","stamp":"`
+    + by
+    + `","job":`
+    + "{number}"
+    + `,"reason":"a slip","old_price":`
+    + from
+    + `,"new_price":`
+    + to
+    + "}"
+}
+
+test "a finished job's price can be corrected, up to its first price" {
+  with_shop(() => {
+    slip = open(boots())
+    slip.repair([1, 2])
+    expect slip.correct(2, "6.00").json_at("jobs.1.price") == "6.00" and slip.total() == "30.50"
+    expect refusal(slip.correct(2, "60.01")) == "409 price_too_high"
+    for _ in 0..2 {
+      expect slip.correct(2, "55.00", by: "bo").text_at("place") == "ready"
+    }
+
+    expect slip.changes()
+      == [repriced("ann", 2, "60.00", "6.00"), repriced("bo", 2, "6.00", "55.00")]
+
+    bill = enter_code(clerk(), slip.code)
+    expect bill.json_at("total") == "79.50" and bill.json_at("lines.1.price") == "55.00"
+    for price in ["50", "55"] {
+      expect refusal(slip.correct(2, price)) == "409 ticket_closed"
+    }
+  })
+}
+
+test "an added repair or an approved extra can go to 0 and back, and other extras can't change" {
+  with_shop(() => {
+    slip = open(boots())
+    _ = slip.add_repair("left", "4")
+    for _ in 0..3 { _ = slip.propose("left", "4") }
+    _ = slip.answer(4, "yes")
+    _ = slip.answer(5, "no")
+    for number in 3..=4 {
+      expect slip.correct(number, "0").status() == 200 and slip.total() == "88.50"
+      expect refusal(slip.correct(number, "4.01")) == "409 price_too_high"
+      expect slip.correct(number, "4").status() == 200 and slip.total() == "92.50"
+    }
+
+    for number in 5..=6 {
+      expect refusal(slip.correct(number, "4")) == "409 not_approved"
+    }
+
+    expect refusal(slip.correct(7, "4")) == "404 no_such_job"
+    for price in ["-0.01", "1.005", "null"] { expect slip.correct(1, price).status() == 400 }
+    expect slip.correct(1, "4", reason: " ").status() == 400
+  })
+}
+
+test "a ticket takes 100 corrections, and other changes don't count" {
+  with_shop(() => {
+    slip = open(boots())
+    _ = slip.add_repair("left", "4")
+    for round in 0..100 { expect slip.correct(1, "{24 - round % 2}").status() == 200 }
+
+    expect slip.correct(1, "23.00").int_at("changes.size") == 101
+    for number in 1..=2 {
+      expect refusal(slip.correct(number, "22")) == "409 too_many_corrections"
+    }
+  })
+}
+
+test "when two clerks correct one price at the same moment, the record has both in their order" {
+  with_shop(() => {
+    slip = open(boots())
+    _ = simulate(only: [], () => {
+      tasks.all(() => slip.correct(2, "50"), () => slip.correct(2, "40", by: "bo"))
+    })
+
+    if slip.total() == "64.50" {
+      expect slip.changes()
+        == [repriced("ann", 2, "60.00", "50.00"), repriced("bo", 2, "50.00", "40.00")]
+    } else {
+      expect slip.changes()
+        == [repriced("bo", 2, "60.00", "40.00"), repriced("ann", 2, "40.00", "50.00")]
+      expect slip.total() == "74.50"
     }
   })
 }

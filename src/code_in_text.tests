@@ -31,6 +31,7 @@ type Field =
   | extra
   | identity_check
   | added_repair
+  | correction
 
 // Sends a good request that has this text. Unless it opens a ticket, it's for the slip's.
 fn Field.send(self, text: Str, slip: Slip) -> Reply {
@@ -42,11 +43,12 @@ fn Field.send(self, text: Str, slip: Slip) -> Reply {
     :extra => cobbler().post("{slip.path()}/extras", quote("left", text, "4"))
     :identity_check => slip.replace_code(text)
     :added_repair => slip.add_repair("left", "4", work: text)
+    :correction => slip.correct(1, "4", reason: text)
   }
 }
 
 fn Field.success(self) -> Int {
-  if self is :extra | :added_repair { 200 } else { 201 }
+  if self is :extra | :added_repair | :correction { 200 } else { 201 }
 }
 
 test "a code is refused however it's spelled, before and after a restart" {
@@ -106,7 +108,7 @@ test "any other refusal comes before the one for a code" {
     (slip, closed) = (open(brogues()), open(brogues()))
     closed.repair([1, 2])
     expect enter_code(clerk(), closed.code).status() == 200
-    for field in [Field.extra, Field.identity_check, Field.added_repair] {
+    for field in [Field.extra, Field.identity_check, Field.added_repair, Field.correction] {
       expect refusal(field.send(slip.code, closed)) == "409 ticket_closed"
       expect refusal(field.send(slip.code, Slip { ..slip, id: "nothing" })) == "404 not_found"
     }

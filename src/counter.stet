@@ -10,13 +10,14 @@ import ./pickup
 import ./replies { TicketReply, change_ticket, refused, save_change, save_new }
 import ./staff { Clerk }
 import ./state { database }
-import ./ticket { Answer, CodeReplacement, DropOff, Quote, Stamp, Words }
+import ./ticket { Answer, CodeReplacement, DropOff, Price, Quote, Stamp, Words }
 
 pub fn add_routes(edit router: http.Router<Text>) {
   router.write("POST /tickets", open_ticket)
   router.write("POST /tickets/:id/jobs/:number/answer", record_answer)
   router.write("POST /tickets/:id/repairs", add_repair)
   router.write("POST /tickets/:id/jobs/:number/drop", drop_repair)
+  router.write("POST /tickets/:id/jobs/:number/price", correct_price)
   router.write("POST /pickups", pick_up)
   router.write("POST /tickets/:id/claim-code", replace_code)
 }
@@ -66,6 +67,25 @@ fn drop_repair(clerk: Clerk, request: Request, id: Str, number: Int, body: Dropp
       edit state,
       id,
       ticket => ticket.drop_repair(number, body.reason, stamp(tx)),
+      new_texts: [body.reason],
+    )
+  })
+}
+
+data Corrected is Json { price: Price, reason: Words }
+
+fn correct_price(
+  clerk: Clerk,
+  request: Request,
+  id: Str,
+  number: Int,
+  body: Corrected,
+) -> Response {
+  database.write(request, clerk.caller, (state, tx) => {
+    change_ticket(
+      edit state,
+      id,
+      ticket => ticket.correct_price(number, body.price, body.reason, stamp(tx)),
       new_texts: [body.reason],
     )
   })

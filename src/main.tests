@@ -14,6 +14,7 @@ fn set_up(_name: Str) -> Customer {
   _ = slip.answer(4, "no")
   for _ in 0..2 { _ = slip.add_repair("left", "3") }
   _ = slip.drop(7)
+  _ = slip.correct(1, "10")
   slip.repair([1, 2, 3, 6])
   code = slip.replace_code().text_at("claim_code")
   expect enter_code(clerk(), code).status() == 200
@@ -28,21 +29,22 @@ type Audience = anyone | all_staff | counter_staff | cobblers
 
 // This is README.md's table. A new route fails the test below until it's listed here.
 table audience(route: Str) -> Audience? {
-  "GET /healthz"                     => :anyone
+  "GET /healthz"                         => :anyone
   "GET /tickets" or "GET /tickets/:id" or "GET /tickets/:id/bill" => :all_staff
-  "POST /tickets" or "POST /pickups" => :counter_staff
+  "POST /tickets" or "POST /pickups"     => :counter_staff
   "POST /tickets/:id/jobs/:number/answer" or "POST /tickets/:id/claim-code" => :counter_staff
   "POST /tickets/:id/repairs" or "POST /tickets/:id/jobs/:number/drop" => :counter_staff
+  "POST /tickets/:id/jobs/:number/price" => :counter_staff
   "POST /tickets/:id/bench" or "POST /tickets/:id/shelf" or "POST /tickets/:id/ready" => :cobblers
   "POST /tickets/:id/extras" or "POST /tickets/:id/jobs/:number/done" => :cobblers
-  else                               => none
+  else                                   => none
 }
 
 test "each route lets in just those whom it's for" {
   with_shop(() => {
     id = open(brogues()).id
     routes = served_routes()
-    expect routes.size == 15
+    expect routes.size == 16
     for (method, pattern) in routes {
       meant_for = audience("{method} {pattern}") else panic("who may call {method} {pattern}?")
       path = pattern.replace(":id", id).replace(":number", "1")
@@ -67,6 +69,7 @@ test "no route releases ready shoes to a caller who hasn't got their code" {
     `{"identity_check":"passport"}`,
     `{"answer":"no"}`,
     `{"reason":"too dear"}`,
+    `{"price":1,"reason":"a slip"}`,
     quote("left", "dye", "4"),
   ]
 

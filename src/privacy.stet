@@ -6,7 +6,7 @@ import ./claim_code { ClaimCode, CodeHash, holds_code }
 import ./pickup
 import ./replies { TicketReply, bill_reply, refused, save_change, save_new, ticket_reply }
 import ./state { State }
-import ./ticket { Answer, CodeReplacement, DropOff, Quote, Stamp, Ticket, Words }
+import ./ticket { Answer, CodeReplacement, DropOff, Price, Quote, Stamp, Ticket, Words }
 
 // Each route that reads a stored ticket, with its inputs. Add a case for each new one. The list of
 // tickets is left to privacy.tests, since a proof can't compare two walks of a table.
@@ -22,6 +22,7 @@ pub type Call =
   | record_answer(Int, Answer)
   | add_repair(Quote, Stamp)
   | drop_repair(Int, Words, Stamp)
+  | correct_price(Int, Price, Words, Stamp)
   | replace_code(CodeHash, CodeReplacement)
   | pick_up(ClaimCode, Stamp)
 
@@ -29,7 +30,7 @@ fn Call.texts(self) -> List<Text> {
   match self {
     :open(drop_off, _, _) => drop_off.texts()
     :propose_extra(quote) | :add_repair(quote, _) => [quote.work]
-    :drop_repair(_, reason, _) => [reason]
+    :drop_repair(_, reason, _) | :correct_price(_, _, reason, _) => [reason]
     :replace_code(_, replacement) => [replacement.identity_check]
     else => []
   }
@@ -61,6 +62,14 @@ fn reply_to(edit state: State, id: Str, call: Call) -> Outcome {
       :ticket(save_change(edit state, id, it => it.add_repair(quote, stamp), call.texts()))
     :drop_repair(number, reason, stamp) => :ticket(
       save_change(edit state, id, it => it.drop_repair(number, reason, stamp), call.texts())
+    )
+    :correct_price(number, price, reason, stamp) => :ticket(
+      save_change(
+        edit state,
+        id,
+        it => it.correct_price(number, price, reason, stamp),
+        call.texts(),
+      )
     )
     :replace_code(hash, replacement) =>
       :ticket(save_change(edit state, id, it => it.replace_code(hash, replacement), call.texts()))

@@ -127,6 +127,7 @@ fn play_with_other_codes(edit worlds: two_worlds.Worlds) {
     reason = json.object().put("reason", text).finish()
     for slip in slips {
       _ = signed_in("bo").post("{slip.path()}/jobs/2/drop", reason)
+      _ = slip.correct(1, "5", reason: text, by: "bo")
     }
 
     for slip in [slips[1], slips[5]] {
@@ -157,6 +158,7 @@ test "nobody but the clerk who handed them out can tell which codes the tickets 
     "POST /tickets/:id/extras",
     "POST /tickets/:id/repairs",
     "POST /tickets/:id/jobs/:number/drop",
+    "POST /tickets/:id/jobs/:number/price",
     "POST /tickets/:id/claim-code",
   ])
 }

@@ -8,7 +8,7 @@ import ./claim_code { CodeHash }
 import ./state { State }
 import ./ticket {
   Change, CodeReplacement, Consent, DropOff, Job, Place, Price, Refusal, Shoes, Stamp, Ticket,
-  max_jobs,
+  max_corrections, max_jobs,
 }
 
 pub data JobReply {
@@ -54,7 +54,7 @@ pub fn TicketReply.of(id: Str, ticket: Ticket) -> TicketReply {
       number: index + 1,
       shoes: quote.shoes,
       work: quote.work,
-      price: quote.price,
+      price: job.price(),
       consent: job.consent,
       done: job.is_done,
     })
@@ -78,7 +78,7 @@ spec fn shows_job(shown: JobReply, number: Int, job: Job) -> Bool {
   shown.number == number
     and shown.shoes == job.quote.shoes
     and shown.work == job.quote.work
-    and shown.price == job.quote.price
+    and shown.price == job.price()
     and shown.consent == job.consent
     and shown.done == job.is_done
 }
@@ -165,22 +165,24 @@ pub fn refused(refusal: Refusal) -> error.Error {
 }
 
 table explain(refusal: Refusal) -> (u16, error.Sentence) {
-  :no_repairs         => (400, "A ticket needs at least one repair.")
-  :too_many_jobs      => (400, "A ticket holds at most {max_jobs} jobs.")
-  :shoe_not_on_ticket => (400, "That shoe isn't on the ticket.")
-  :no_such_job        => (404, "The ticket has no such job.")
-  :not_on_shelf       => (409, "The shoes aren't on the shelf.")
-  :not_on_bench       => (409, "The shoes aren't on the bench.")
-  :work_not_done      => (409, "There's still work to do on this ticket.")
-  :not_approved       => (409, "That job isn't an agreed repair or an approved extra.")
-  :not_an_extra       => (409, "That job is a repair, and only an extra takes an answer.")
-  :not_a_repair       => (409, "That job is an extra, and only a repair can be dropped.")
-  :already_declined   => (409, "The customer has declined that extra. Propose it again.")
-  :work_already_done  => (409, "That job has already been done.")
-  :ticket_closed      => (409, "The shoes have been collected.")
-  :unknown_code       => (404, "No ticket has that claim code.")
-  :code_used          => (409, "That claim code has been used.")
-  :not_ready          => (409, "The shoes aren't ready yet.")
-  :too_many_codes     => (409, "This ticket's code has been replaced too many times.")
-  :code_in_text       => (400, "A text holds a claim code. Take the code out, and try again.")
+  :no_repairs           => (400, "A ticket needs at least one repair.")
+  :too_many_jobs        => (400, "A ticket holds at most {max_jobs} jobs.")
+  :shoe_not_on_ticket   => (400, "That shoe isn't on the ticket.")
+  :no_such_job          => (404, "The ticket has no such job.")
+  :not_on_shelf         => (409, "The shoes aren't on the shelf.")
+  :not_on_bench         => (409, "The shoes aren't on the bench.")
+  :work_not_done        => (409, "There's still work to do on this ticket.")
+  :not_approved         => (409, "That job isn't an agreed repair or an approved extra.")
+  :not_an_extra         => (409, "That job is a repair, and only an extra takes an answer.")
+  :not_a_repair         => (409, "That job is an extra, and only a repair can be dropped.")
+  :already_declined     => (409, "The customer has declined that extra. Propose it again.")
+  :work_already_done    => (409, "That job has already been done.")
+  :price_too_high       => (409, "A price can't be more than the job's first price.")
+  :too_many_corrections => (409, "A ticket takes at most {max_corrections} corrections.")
+  :ticket_closed        => (409, "The shoes have been collected.")
+  :unknown_code         => (404, "No ticket has that claim code.")
+  :code_used            => (409, "That claim code has been used.")
+  :not_ready            => (409, "The shoes aren't ready yet.")
+  :too_many_codes       => (409, "This ticket's code has been replaced too many times.")
+  :code_in_text         => (400, "A text holds a claim code. Take the code out, and try again.")
 }

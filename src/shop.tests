@@ -70,6 +70,19 @@ pub fn Slip.drop(self, number: Int, reason: Str = "too dear") -> Reply {
   clerk().post("{@path()}/jobs/{number}/drop", json.object().put("reason", reason).finish())
 }
 
+pub fn Slip.correct(
+  self,
+  number: Int,
+  price: Str,
+  reason: Str = "a slip",
+  by: Str = "ann",
+) -> Reply {
+  body = `{"price":` + price + `,"reason":` + json.quote(reason) + "}"
+  signed_in(by).post("{@path()}/jobs/{number}/price", body)
+}
+
+pub fn Slip.total(self) -> Text { clerk().get("{@path()}/bill").json_at("total") }
+
 // The JSON of each entry in the ticket's record, with just a name for its stamp.
 pub fn Slip.changes(self) -> List<Text> {
   ticket = clerk().get(@path())

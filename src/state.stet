@@ -151,7 +151,8 @@ fn records_code_change(was: Ticket, now: Ticket) -> Bool {
     and (now.code_hash == was.code_hash or now.code_replacements.size > count)
 }
 
-// No entry is removed or edited, and no repair is added or dropped without a new one.
+// No entry is removed or edited, and a new one comes with each added or dropped repair and each
+// corrected price.
 fn records_work_changes(was: Ticket, now: Ticket) -> Bool {
   now.changes.first_items(was.changes.size) == was.changes
     and every index in 0..now.jobs.size { records_job(was, now, index) }
@@ -162,9 +163,18 @@ fn records_job(was: Ticket, now: Ticket, index: Int) -> Bool {
   earlier = was.jobs.get(index) else return job.consent == :unanswered
     or adds_entry(was, now, entry => entry.kind == :added and entry.job == index + 1)
 
-  job.consent != :dropped
+  records_drop = job.consent != :dropped
     or earlier.consent == :dropped
     or adds_entry(was, now, entry => entry.kind == :dropped and entry.job == index + 1)
+
+  records_price = job.price() == earlier.price() or adds_entry(was, now, entry => {
+    entry.kind == :repriced
+      and entry.job == index + 1
+      and entry.old_price == earlier.price()
+      and entry.new_price == job.price()
+  })
+
+  records_drop and records_price
 }
 
 fn adds_entry(was: Ticket, now: Ticket, fits: fn(Change) -> Bool) -> Bool {
@@ -206,14 +216,15 @@ fn has_new_work(was: Ticket, now: Ticket) -> Bool {
   }
 }
 
-// No job is removed or repriced, and an extra that's added has to wait for the customer's answer.
+// No job is removed or gets another quote, and an extra that's added has to wait for the customer's
+// answer.
 fn keeps_terms(was: Ticket, now: Ticket) -> Bool {
   now.shoes == was.shoes and now.jobs.size >= was.jobs.size and every index in 0..now.jobs.size {
     job = now.jobs[index]
     if index < was.jobs.size {
       job.quote == was.jobs[index].quote and may_become(was.jobs[index].consent, job.consent)
     } else {
-      job.consent is :agreed | :unanswered
+      job.consent is :agreed | :unanswered and job.corrected_price is none
     }
   }
 }

@@ -1,6 +1,6 @@
 // These tests break each rule in `State.rules` on purpose. The routes never do, so nothing else
 // would notice if a rule were weakened or removed.
-import ./ticket { Answer, CodeReplacement, DropOff, Price, Words, with_changes }
+import ./ticket { Answer, CodeReplacement, DropOff, Price, Words, with_changes, with_price }
 
 const stamp = Stamp { by: "ann", at: Moment.epoch() }
 
@@ -98,6 +98,12 @@ fn Ticket.after_drop(self, number: Int, reason: Words = "too dear") -> Ticket {
   ticket
 }
 
+fn Ticket.repriced(self, number: Int, price: Price) -> Ticket {
+  var ticket = copy self
+  ticket.correct_price(number, price, "a slip", stamp)
+  ticket
+}
+
 test "nothing is stamped with another's name or another time" {
   forged = false_stamp()
   var collected = at(:ready)
@@ -145,13 +151,14 @@ test "ready shoes don't go back for nothing, for a no, or for a yes that was giv
   expect broken(counter_role, was, now) == "ready shoes go back only for more work"
 }
 
-test "nothing is repriced, removed, slipped in, or taken back from a no or a drop" {
+test "nothing is quoted again, removed, slipped in, or taken back from a no or a drop" {
   (was, now) = each(
     (opened([heel(10)]), opened([heel(11)])),
     (opened([heel(), heel()]), opened([heel()])),
     (at(:on_bench), at(:approved)),
     (at(:declined), at(:approved)),
     (opened().after_drop(1), opened()),
+    (opened(), with_price(opened().with_repair(), 2, 5)),
     (with_extra([]), opened([heel(), heel()]).after_drop(2)),
   )
   expect broken(counter_role, was, now) == "the customer's terms don't change"
@@ -167,6 +174,10 @@ test "the work isn't changed off the record, and no entry is removed or rewritte
     (opened().after_drop(1), opened().after_drop(1, "in a hurry")),
     (two, with_changes(two.after_drop(1), [])),
     (two, with_changes(two.after_drop(1), two.after_drop(2).changes)),
+    (two, with_price(two, 1, 5)),
+    (two, with_price(two.repriced(1, 6), 1, 5)),
+    (two, with_price(two.repriced(2, 5), 1, 5)),
+    (with_price(two, 1, 6), two.repriced(1, 5)),
   )
   expect broken(counter_role, was, now) == "every change to the work stays on record"
 }
@@ -226,6 +237,7 @@ test "each role does only its own work" {
     (counter_role, at(:ready), at(:collected)),
     (counter_role, at(:ready), at(:ready).with_repair()),
     (counter_role, at(:on_bench), at(:on_bench).after_drop(1)),
+    (counter_role, at(:ready), at(:ready).repriced(1, 5)),
     (cobbler_role, at(:new), at(:on_bench)),
     (cobbler_role, at(:on_bench), at(:new)),
     (cobbler_role, at(:on_bench), at(:proposed)),

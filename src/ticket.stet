@@ -5,6 +5,7 @@ import ./claim_code { CodeHash }
 
 pub const max_jobs = 100
 pub const max_code_replacements = 100
+pub const max_corrections = 100
 
 pub type Money = Decimal(2)
 pub type Price = Money where 0 <= it <= 1_000_000
@@ -23,7 +24,19 @@ pub data Quote is Json { shoes: Shoes, work: Words, price: Price }
 pub type Consent = agreed | unanswered | approved | declined | dropped
 pub type Answer = yes | no
 
-pub data Job { quote: Quote, consent: Consent, is_done: Bool = false }
+// The quote never changes, so it has the job's first price.
+pub data Job {
+  quote: Quote,
+  consent: Consent,
+  is_done: Bool = false,
+  corrected_price: Price? = none,
+}
+
+pub fn Job.price(self) -> Price {
+  claim if @corrected_price is some(price) { result == price } else { result == @quote.price }
+
+  @corrected_price else @quote.price
+}
 
 // Whether the customer has asked for this work.
 pub table Consent.is_given(self) -> Bool {
@@ -35,10 +48,17 @@ pub table Consent.is_given(self) -> Bool {
 // knew the customer.
 pub data CodeReplacement is Json { stamp: Stamp, identity_check: Words }
 
-pub type ChangeKind = added | dropped
+pub type ChangeKind = added | dropped | repriced
 
 // An entry in a ticket's record of what has changed since drop-off. `job` is a job's number.
-pub data Change is Json { kind: ChangeKind, stamp: Stamp, job: Int? = none, reason: Words? = none }
+pub data Change is Json {
+  kind: ChangeKind,
+  stamp: Stamp,
+  job: Int? = none,
+  reason: Words? = none,
+  old_price: Price? = none,
+  new_price: Price? = none,
+}
 
 pub type Refusal =
   | no_repairs
@@ -53,6 +73,8 @@ pub type Refusal =
   | not_a_repair
   | already_declined
   | work_already_done
+  | price_too_high
+  | too_many_corrections
   | ticket_closed
   | unknown_code
   | code_used
@@ -87,6 +109,8 @@ pub type Ticket {
   claim every job in @jobs {
     if job.is_done { job.consent is :agreed | :approved }
   }
+  // No job costs more than its first price.
+  claim every job in @jobs { job.price() <= job.quote.price }
 
 pub Ticket is store.Row
 
@@ -310,6 +334,60 @@ pub fn Ticket.drop_repair(edit self, number: Int, reason: Words, stamp: Stamp) {
   if is_done { fail Refusal.work_already_done }
   @jobs[index].consent = :dropped
   @changes.push(Change { kind: :dropped, stamp, job: number, reason })
+}
+
+pub fn Ticket.correct_price(edit self, number: Int, price: Price, reason: Words, stamp: Stamp) {
+  claim succeeds
+    == (old @place != :collected
+      and 1 <= number <= old @jobs.size
+      and takes_price((old @jobs)[number - 1], price, old @changes))
+  claim if succeeds { @jobs[number - 1].price() == price }
+
+  // Sending the current price changes nothing, and any other goes on record.
+  claim if succeeds {
+    was = (old @jobs)[number - 1]
+    if price == was.price() {
+      self == old self
+    } else {
+      @jobs[number - 1] == Job { ..was, corrected_price: price }
+        and @changes
+          == old @changes + [
+            Change {
+              kind: :repriced,
+              stamp,
+              job: number,
+              reason,
+              old_price: was.price(),
+              new_price: price,
+            },
+          ]
+    }
+  }
+
+  // The shoes don't move, and no other job changes.
+  claim self == Ticket { ..old self, jobs: @jobs, changes: @changes }
+  claim @jobs.size == old @jobs.size
+  claim every index in 0..@jobs.size { index + 1 == number or @jobs[index] == (old @jobs)[index] }
+
+  index = @index_of(number)
+  old_price = @jobs[index].price()
+  if @place == :collected { fail Refusal.ticket_closed }
+  if not @jobs[index].consent.is_given() { fail Refusal.not_approved }
+  if price == old_price { return }
+  if price > @jobs[index].quote.price { fail Refusal.price_too_high }
+  if @changes.count(change => change.kind == :repriced) >= max_corrections {
+    fail Refusal.too_many_corrections
+  }
+
+  @jobs[index].corrected_price = price
+  @changes.push(Change { kind: :repriced, stamp, job: number, reason, old_price, new_price: price })
+}
+
+spec fn takes_price(job: Job, price: Price, changes: [Change]) -> Bool {
+  job.consent is :agreed | :approved
+    and price <= job.quote.price
+    and (price == job.price()
+      or changes.count(change => change.kind == :repriced) < max_corrections)
 }
 
 // Whether this is `before` once it has been collected, with nothing else changed.
