@@ -49,6 +49,7 @@ One ticket, from drop-off to pickup:
 | `POST /tickets/:id/jobs/:number/price` | counter | `price`, `reason` | The ticket |
 | `POST /tickets/:id/claim-code` | counter | `identity_check`: how you know the customer | 201, the ticket and a new `claim_code`, which cancels the lost one |
 | `POST /pickups` | counter | `code` | The bill. The ticket is closed |
+| `POST /returns` | counter | `code`, `reason` | The bill for the finished work. The ticket is closed |
 | `POST /tickets/:id/bench` | cobbler | | The ticket |
 | `POST /tickets/:id/shelf` | cobbler | | The ticket, put down from the bench |
 | `POST /tickets/:id/extras` | cobbler | `shoes`, `work`, `price` | The ticket |

@@ -8,5 +8,5 @@ limits src/main.stet
   may edit ($DATA or data) including $MORE_DATA
   // No route opts out of the proofs of the store's rules.
   nobody may use saved_state.Tx.skip_proof
-  // Shoes are released only by the function that looks up their claim code.
-  only src/pickup may use src/ticket.Ticket.collect
+  // Shoes are released only by the functions that look up their claim code.
+  only src/pickup may use src/ticket.Ticket.collect, src/ticket.Ticket.give_back

@@ -21,8 +21,9 @@ pub fn Bill.of(id: Str, ticket: Ticket) -> Bill {
       .map(job => Quote { ..job.quote, price: job.price() })
   claim result.total == result.lines.sum(line => line.price)
 
-  // At pickup nobody pays for work that wasn't done, and no work that was done goes unpaid.
-  claim if ticket.place is :ready | :collected {
+  // At a pickup or a return nobody pays for work that wasn't done, and no work that was done goes
+  // unpaid.
+  claim if ticket.place is :ready | :collected | :returned {
     result.lines == ticket.jobs
       .filter(job => job.is_done)
       .map(job => Quote { ..job.quote, price: job.price() })

@@ -19,6 +19,7 @@ pub fn add_routes(edit router: http.Router<Text>) {
   router.write("POST /tickets/:id/jobs/:number/drop", drop_repair)
   router.write("POST /tickets/:id/jobs/:number/price", correct_price)
   router.write("POST /pickups", pick_up)
+  router.write("POST /returns", give_back)
   router.write("POST /tickets/:id/claim-code", replace_code)
 }
 
@@ -91,14 +92,31 @@ fn correct_price(
   })
 }
 
+fn read_code(typed: Str) -> ClaimCode {
+  error.check_field("code", ClaimCode.read(typed), "must be 12 letters and digits")
+}
+
 data Pickup is Json { code: Text }
 
 // The code is looked up and used in one change, and changes run one at a time. So of two clerks who
 // enter it at the same moment, the second finds it used.
 fn pick_up(clerk: Clerk, request: Request, body: Pickup) -> Response {
-  code = error.check_field("code", ClaimCode.read(body.code), "must be 12 letters and digits")
+  code = read_code(body.code)
   database.write(request, clerk.caller, (state, tx) => {
     bill = pickup.release(edit state, code, stamp(tx)) catch refusal { fail refused(refusal) }
+
+    http.json_of(200, bill)
+  })
+}
+
+data Return is Json { code: Text, reason: Words }
+
+fn give_back(clerk: Clerk, request: Request, body: Return) -> Response {
+  code = read_code(body.code)
+  database.write(request, clerk.caller, (state, tx) => {
+    bill = pickup.give_back(edit state, code, body.reason, stamp(tx)) catch refusal {
+      fail refused(refusal)
+    }
 
     http.json_of(200, bill)
   })

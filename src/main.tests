@@ -2,7 +2,7 @@
 import server/access_test { Customer }
 import server/request_search
 import server/scenarios { anonymous, served_routes }
-import ./shop { brogues, clerk, cobbler, enter_code, open, quote, signed_in, with_shop }
+import ./shop { brogues, clerk, cobbler, enter_code, give_back, open, quote, signed_in, with_shop }
 
 with scenarios
 
@@ -18,6 +18,7 @@ fn set_up(_name: Str) -> Customer {
   slip.repair([1, 2, 3, 6])
   code = slip.replace_code().text_at("claim_code")
   expect enter_code(clerk(), code).status() == 200
+  expect give_back(clerk(), open(brogues()).code).status() == 200
   Customer { people: [clerk(), cobbler()] }
 }
 
@@ -31,7 +32,7 @@ type Audience = anyone | all_staff | counter_staff | cobblers
 table audience(route: Str) -> Audience? {
   "GET /healthz"                         => :anyone
   "GET /tickets" or "GET /tickets/:id" or "GET /tickets/:id/bill" => :all_staff
-  "POST /tickets" or "POST /pickups"     => :counter_staff
+  "POST /tickets" or "POST /pickups" or "POST /returns" => :counter_staff
   "POST /tickets/:id/jobs/:number/answer" or "POST /tickets/:id/claim-code" => :counter_staff
   "POST /tickets/:id/repairs" or "POST /tickets/:id/jobs/:number/drop" => :counter_staff
   "POST /tickets/:id/jobs/:number/price" => :counter_staff
@@ -44,7 +45,7 @@ test "each route lets in just those whom it's for" {
   with_shop(() => {
     id = open(brogues()).id
     routes = served_routes()
-    expect routes.size == 16
+    expect routes.size == 17
     for (method, pattern) in routes {
       meant_for = audience("{method} {pattern}") else panic("who may call {method} {pattern}?")
       path = pattern.replace(":id", id).replace(":number", "1")
@@ -62,10 +63,12 @@ test "each route lets in just those whom it's for" {
 }
 
 // The store's rules can't see a request, so they'd let a new route close a ticket with no code.
-test "no route releases ready shoes to a caller who hasn't got their code" {
+test "no route releases shoes to a caller who hasn't got their code" {
+  place = each("shelf", "ready")
   bodies = [
     "",
     `{"code":"0000-0000-0000"}`,
+    `{"code":"0000-0000-0000","reason":"moving away"}`,
     `{"identity_check":"passport"}`,
     `{"answer":"no"}`,
     `{"reason":"too dear"}`,
@@ -77,14 +80,17 @@ test "no route releases ready shoes to a caller who hasn't got their code" {
     for (method, pattern) in served_routes() {
       slip = open(brogues())
       _ = slip.propose("left", "4")
-      slip.repair([1, 2])
+      if place == "ready" { slip.repair([1, 2]) }
       path = pattern.replace(":id", slip.id).replace(":number", "3")
       for client in [clerk(), cobbler()] {
         for body in bodies { _ = client.call(method, path, body) }
       }
 
-      expect clerk().get(slip.path()).text_at("place")
-        == if pattern == "/tickets/:id/repairs" { "shelf" } else { "ready" }
+      expect clerk().get(slip.path()).text_at("place") == match (place, pattern) {
+        ("ready", "/tickets/:id/repairs") => "shelf"
+        ("shelf", "/tickets/:id/bench") => "bench"
+        else => place
+      }
     }
   })
 }

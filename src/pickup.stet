@@ -2,7 +2,7 @@
 import ./bill { Bill }
 import ./claim_code { ClaimCode }
 import ./state { State }
-import ./ticket { Refusal, Stamp }
+import ./ticket { Refusal, Stamp, Words }
 
 // Closes the ticket that has this code, and returns its bill. It takes the code and not its hash,
 // since any route could read a hash from the store, and release shoes with no code at all.
@@ -25,7 +25,7 @@ pub fn release(edit state: State, code: ClaimCode, stamp: Stamp) -> Bill {
   claim every id: Text {
     if (old state).tickets.row(id) is some(used)
         and used.code_hash == code.hash()
-        and used.place == :collected {
+        and used.place is :collected | :returned {
       fails
     }
   }
@@ -47,6 +47,60 @@ pub fn release(edit state: State, code: ClaimCode, stamp: Stamp) -> Bill {
   (id, found) = state.tickets.find(it => it.code, code.hash()) else fail Refusal.unknown_code
   var ticket = copy found
   ticket.collect(stamp)
+  state.tickets.put(id, ticket)
+  Bill.of(id, ticket)
+}
+
+// Like `release`, but for shoes on the shelf, whose unfinished work is called off.
+pub fn give_back(edit state: State, code: ClaimCode, reason: Words, stamp: Stamp) -> Bill {
+  // The shoes were on the shelf, and this was their code. Their ticket is closed, and no other
+  // changes.
+  claim if succeeds {
+    (old state).tickets.row(result.ticket) is some(before)
+      and before.place == :shelf
+      and before.code_hash == code.hash()
+      and state.tickets.row(result.ticket) is some(after)
+      and after.is_returned_from(before, reason, stamp)
+      and result == Bill.of(result.ticket, after)
+  }
+
+  claim if succeeds {
+    state.tickets.differs_only_at((old state).tickets, result.ticket)
+  }
+
+  // A code that has been used releases nothing.
+  claim every id: Text {
+    if (old state).tickets.row(id) is some(used)
+        and used.code_hash == code.hash()
+        and used.place is :collected | :returned {
+      fails Refusal.code_used
+    }
+  }
+
+  // A wrong code always gets the same refusal, so it doesn't tell how close a guess was.
+  claim if every id: Text { (old state).tickets.row(id)?.code_hash != code.hash() } {
+    fails Refusal.unknown_code
+  }
+
+  // The code of shoes on the shelf is refused only for a working code in the reason.
+  claim every id: Text {
+    if (old state).tickets.row(id) is some(waiting)
+        and waiting.code_hash == code.hash()
+        and waiting.place == :shelf {
+      if (old state).has_working_code_in([reason]) {
+        fails Refusal.code_in_text
+      } else {
+        succeeds and result.ticket == id
+      }
+    }
+  }
+
+  (id, found) = state.tickets.find(it => it.code, code.hash()) else fail Refusal.unknown_code
+  var ticket = copy found
+  ticket.give_back(reason, stamp)
+
+  // This comes before the save, so that the code that's being entered still counts.
+  if state.has_working_code_in([reason]) { fail Refusal.code_in_text }
   state.tickets.put(id, ticket)
   Bill.of(id, ticket)
 }

@@ -25,20 +25,24 @@ pub type Call =
   | correct_price(Int, Price, Words, Stamp)
   | replace_code(CodeHash, CodeReplacement)
   | pick_up(ClaimCode, Stamp)
+  | give_back(ClaimCode, Words, Stamp)
 
 fn Call.texts(self) -> List<Text> {
   match self {
     :open(drop_off, _, _) => drop_off.texts()
     :propose_extra(quote) | :add_repair(quote, _) => [quote.work]
-    :drop_repair(_, reason, _) | :correct_price(_, _, reason, _) => [reason]
+    :drop_repair(_, reason, _) | :correct_price(_, _, reason, _) | :give_back(_, reason, _) => [
+      reason,
+    ]
     :replace_code(_, replacement) => [replacement.identity_check]
     else => []
   }
 }
 
-// Whether the caller sent the code that has this hash, at pickup or in a text.
+// Whether the caller sent the code that has this hash, at a pickup, at a return or in a text.
 fn Call.sends(self, hash: CodeHash) -> Bool {
   if self is :pick_up(code, _) { return code.hash() == hash }
+  if self is :give_back(code, _, _) and code.hash() == hash { return true }
   holds_code(@texts(), hash)
 }
 
@@ -75,6 +79,9 @@ fn reply_to(edit state: State, id: Str, call: Call) -> Outcome {
       :ticket(save_change(edit state, id, it => it.replace_code(hash, replacement), call.texts()))
     :pick_up(code, stamp) =>
       :bill(pickup.release(edit state, code, stamp) catch refusal { fail refused(refusal) })
+    :give_back(code, reason, stamp) => :bill(
+      pickup.give_back(edit state, code, reason, stamp) catch refusal { fail refused(refusal) }
+    )
   }
 }
 

@@ -3,8 +3,8 @@ import json
 import server/scenarios { Reply, TestClient, anonymous, checkpoint, wait }
 import server/two_worlds
 import ./shop {
-  Slip, brogues, clerk, cobbler, enter_code, expect_no_trace, open, quote, refusal, signed_in,
-  spellings, with_shop,
+  Slip, brogues, clerk, cobbler, enter_code, expect_no_trace, give_back, open, quote, refusal,
+  signed_in, spellings, with_shop,
 }
 
 with scenarios
@@ -128,8 +128,10 @@ fn play_with_other_codes(edit worlds: two_worlds.Worlds) {
     for slip in slips {
       _ = signed_in("bo").post("{slip.path()}/jobs/2/drop", reason)
       _ = slip.correct(1, "5", reason: text, by: "bo")
+      _ = give_back(signed_in("bo"), slip.code, reason: text)
     }
 
+    _ = give_back(signed_in("bo"), text)
     for slip in [slips[1], slips[5]] {
       check = json.object().put("identity_check", text).finish()
       _ = signed_in("bo").post("{slip.path()}/claim-code", check)
@@ -148,12 +150,13 @@ fn play_with_other_codes(edit worlds: two_worlds.Worlds) {
   worlds.also_get(["/tickets?limit=2", "/tickets?place=shelf&customer=Dee+Park&limit=2"])
 }
 
-// The right code is meant to get another reply, at pickup or in a text. The writes that the library
+// The right code is meant to get another reply, typed in or in a text. The writes that the library
 // makes up would send it, so the scene calls those routes itself, with only wrong ones.
 test "nobody but the clerk who handed them out can tell which codes the tickets have" {
   set_time_limit(120s)
   two_worlds.run(with_shop, worlds => play_with_other_codes(edit worlds), except: [
     "POST /pickups",
+    "POST /returns",
     "POST /tickets",
     "POST /tickets/:id/extras",
     "POST /tickets/:id/repairs",

@@ -179,7 +179,7 @@ table explain(refusal: Refusal) -> (u16, error.Sentence) {
   :work_already_done    => (409, "That job has already been done.")
   :price_too_high       => (409, "A price can't be more than the job's first price.")
   :too_many_corrections => (409, "A ticket takes at most {max_corrections} corrections.")
-  :ticket_closed        => (409, "The shoes have been collected.")
+  :ticket_closed        => (409, "The shoes have left the shop, so the ticket is closed.")
   :unknown_code         => (404, "No ticket has that claim code.")
   :code_used            => (409, "That claim code has been used.")
   :not_ready            => (409, "The shoes aren't ready yet.")

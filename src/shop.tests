@@ -111,6 +111,10 @@ pub fn enter_code(client: TestClient, code: Str) -> Reply {
   client.post("/pickups", json.object().put("code", code).finish())
 }
 
+pub fn give_back(client: TestClient, code: Str, reason: Str = "moving away") -> Reply {
+  client.post("/returns", json.object().put("code", code).put("reason", reason).finish())
+}
+
 // The status and the error's code, as in "409 not_ready".
 pub fn refusal(reply: Reply) -> Text { "{reply.status()} {reply.text_at("error")}" }
 

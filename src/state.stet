@@ -69,7 +69,8 @@ pub State is saved_state.Stored {
     kept_none_is_lost = tx.keeps_rule("a ticket is never removed", none_is_lost)
     proved require kept_none_is_lost
 
-    closed_is_final = tickets.all_old_rows(before.tickets, was => was.place != :collected)
+    closed_is_final =
+      tickets.all_old_rows(before.tickets, was => was.place is not :collected | :returned)
     kept_closed_is_final = tx.keeps_rule("a closed ticket never changes", closed_is_final)
     proved require kept_closed_is_final
 
@@ -151,10 +152,11 @@ fn records_code_change(was: Ticket, now: Ticket) -> Bool {
     and (now.code_hash == was.code_hash or now.code_replacements.size > count)
 }
 
-// No entry is removed or edited, and a new one comes with each added or dropped repair and each
-// corrected price.
+// No entry is removed or edited, and a new one comes with each added or dropped repair, each
+// corrected price and a return.
 fn records_work_changes(was: Ticket, now: Ticket) -> Bool {
   now.changes.first_items(was.changes.size) == was.changes
+    and (now.place != :returned or adds_entry(was, now, entry => entry.kind == :returned))
     and every index in 0..now.jobs.size { records_job(was, now, index) }
 }
 
@@ -165,6 +167,7 @@ fn records_job(was: Ticket, now: Ticket, index: Int) -> Bool {
 
   records_drop = job.consent != :dropped
     or earlier.consent == :dropped
+    or now.place == :returned  // The return's entry stands for it.
     or adds_entry(was, now, entry => entry.kind == :dropped and entry.job == index + 1)
 
   records_price = job.price() == earlier.price() or adds_entry(was, now, entry => {
@@ -197,6 +200,7 @@ fn may_move(from: Place?, to: Place?) -> Bool {
   match (from, to) {
     (none, some(:shelf))
       | (some(:shelf), some(:bench))
+      | (some(:shelf), some(:returned))
       | (some(:bench), some(:shelf))
       | (some(:bench), some(:ready))
       | (some(:ready), some(:collected))
@@ -288,7 +292,7 @@ fn State.is_new_with_code(self, stored: Str?, text: Str) -> Bool {
 pub fn State.has_working_code_in(self, texts: [Text]) -> Bool {
   claim result == any id: Text {
     @tickets.row(id) is some(ticket)
-      and ticket.place != :collected
+      and ticket.place is not :collected | :returned
       and holds_code(texts, ticket.code_hash)
   }
 
@@ -299,10 +303,10 @@ fn State.is_working(self, code: ClaimCode) -> Bool {
   claim result == any id: Text {
     @tickets.row(id) is some(ticket)
       and ticket.code_hash == code.hash()
-      and ticket.place != :collected
+      and ticket.place is not :collected | :returned
   }
 
-  @tickets.find(it => it.code, code.hash()) is some((_, found)) and found.place != :collected
+  @tickets.find(it => it.code, code.hash()) is some((_, found)) and not found.place.is_closed()
 }
 
 // What only counter staff may change: the bill, the customer's answers, the code, the records,
@@ -326,7 +330,7 @@ fn counter_facts(stored: Ticket?) -> CounterFacts? {
     code_hash: ticket.code_hash,
     replacement_count: ticket.code_replacements.size,
     change_count: ticket.changes.size,
-    has_left: ticket.place == :collected,
+    has_left: ticket.place is :collected | :returned,
   }
 }
 

@@ -47,8 +47,15 @@ test "a ticket is never removed" {
   expect broken(counter_role, at(each(Stage.all)), none) == "a ticket is never removed"
 }
 
+fn Ticket.given_back(self) -> Ticket {
+  var ticket = copy self
+  ticket.give_back("moving away", stamp)
+  ticket
+}
+
 test "a closed ticket never changes" {
-  expect broken(counter_role, at(:collected), at(:ready)) == "a closed ticket never changes"
+  (was, now) = each((at(:collected), at(:ready)), (opened().given_back(), opened()))
+  expect broken(counter_role, was, now) == "a closed ticket never changes"
 }
 
 fn false_stamp() -> Stamp {
@@ -122,6 +129,8 @@ test "shoes skip no place" {
     (none, at(:on_bench)),
     (at(:new), at(:ready)),
     (at(:done), at(:collected)),
+    (at(:on_bench), opened().given_back()),
+    (at(:ready), opened().given_back()),
   )
   expect broken(counter_role, was, now) == "shoes skip no place"
 }
@@ -174,6 +183,7 @@ test "the work isn't changed off the record, and no entry is removed or rewritte
     (opened().after_drop(1), opened().after_drop(1, "in a hurry")),
     (two, with_changes(two.after_drop(1), [])),
     (two, with_changes(two.after_drop(1), two.after_drop(2).changes)),
+    (two, with_changes(two.given_back(), [])),
     (two, with_price(two, 1, 5)),
     (two, with_price(two.repriced(1, 6), 1, 5)),
     (two, with_price(two.repriced(2, 5), 1, 5)),
@@ -235,6 +245,7 @@ test "each role does only its own work" {
     (counter_role, with_extra([]), with_extra([:no])),
     (counter_role, with_extra([]).repaired([1]), with_extra([]).repaired([1]).after_yes(2)),
     (counter_role, at(:ready), at(:collected)),
+    (counter_role, with_extra([:yes]), with_extra([:yes]).given_back()),
     (counter_role, at(:ready), at(:ready).with_repair()),
     (counter_role, at(:on_bench), at(:on_bench).after_drop(1)),
     (counter_role, at(:ready), at(:ready).repriced(1, 5)),

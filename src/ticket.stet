@@ -12,7 +12,13 @@ pub type Price = Money where 0 <= it <= 1_000_000
 pub type Words = Text where it.size <= 500, not it.is_blank(), "can't be blank"
 
 pub type Shoes = left | right | pair
-pub type Place = shelf | bench | ready | collected
+pub type Place = shelf | bench | ready | collected | returned
+
+// Whether the shoes have left the shop.
+pub table Place.is_closed(self) -> Bool {
+  :shelf or :bench or :ready => false
+  :collected or :returned    => true
+}
 
 // Who did something, and when.
 pub data Stamp is Json { by: Text, at: Moment }
@@ -48,7 +54,7 @@ pub table Consent.is_given(self) -> Bool {
 // knew the customer.
 pub data CodeReplacement is Json { stamp: Stamp, identity_check: Words }
 
-pub type ChangeKind = added | dropped | repriced
+pub type ChangeKind = added | dropped | repriced | returned
 
 // An entry in a ticket's record of what has changed since drop-off. `job` is a job's number.
 pub data Change is Json {
@@ -95,12 +101,12 @@ pub type Ticket {
   pub readonly code_replacements: List<CodeReplacement> = [],
   pub readonly changes: List<Change> = [],
 }
-  claim (@place == :collected) == (@collected is not none)
+  claim (@place is :collected | :returned) == (@collected is not none)
   claim @jobs.size <= max_jobs
   // There's no work on a shoe that the customer didn't bring.
   claim every job in @jobs { @shoes == :pair or job.quote.shoes == @shoes }
-  // Neither shoe is ready, or leaves the shop, until the work on both is done.
-  claim if @place is :ready | :collected {
+  // Neither shoe is ready, or leaves the shop, until the work on both is done or called off.
+  claim if @place is :ready | :collected | :returned {
     every job in @jobs {
       job.is_done or job.consent is :unanswered | :declined | :dropped
     }
@@ -214,7 +220,7 @@ pub fn Ticket.move_to_ready(edit self) {
 
 pub fn Ticket.propose_extra(edit self, quote: Quote) {
   claim succeeds
-    == (old @place != :collected
+    == (old @place is not :collected | :returned
       and old @jobs.size < max_jobs
       and (@shoes == :pair or quote.shoes == @shoes))
   claim if succeeds { @jobs == old @jobs + [Job { quote, consent: :unanswered }] }
@@ -226,7 +232,7 @@ pub fn Ticket.propose_extra(edit self, quote: Quote) {
 
 pub fn Ticket.add_repair(edit self, quote: Quote, stamp: Stamp) {
   claim succeeds
-    == (old @place != :collected
+    == (old @place is not :collected | :returned
       and old @jobs.size < max_jobs
       and (@shoes == :pair or quote.shoes == @shoes))
   claim if succeeds {
@@ -244,7 +250,7 @@ pub fn Ticket.add_repair(edit self, quote: Quote, stamp: Stamp) {
 }
 
 fn Ticket.check_new_job(self, quote: Quote) {
-  if @place == :collected { fail Refusal.ticket_closed }
+  if @place.is_closed() { fail Refusal.ticket_closed }
   if not @shoes.include(quote.shoes) { fail Refusal.shoe_not_on_ticket }
   if @jobs.size == max_jobs { fail Refusal.too_many_jobs }
 }
@@ -253,7 +259,7 @@ fn Ticket.check_new_job(self, quote: Quote) {
 // bring back a charge.
 pub fn Ticket.record_answer(edit self, number: Int, answer: Answer) {
   claim succeeds
-    == (old @place != :collected
+    == (old @place is not :collected | :returned
       and 1 <= number <= old @jobs.size
       and takes_answer((old @jobs)[number - 1], answer))
   claim if succeeds {
@@ -277,7 +283,7 @@ pub fn Ticket.record_answer(edit self, number: Int, answer: Answer) {
 
   index = @index_of(number)
   Job { consent, is_done, .. } = @jobs[index]
-  if @place == :collected { fail Refusal.ticket_closed }
+  if @place.is_closed() { fail Refusal.ticket_closed }
   if consent is :agreed | :dropped { fail Refusal.not_an_extra }
 
   match answer {
@@ -304,7 +310,7 @@ spec fn takes_answer(job: Job, answer: Answer) -> Bool {
 
 pub fn Ticket.drop_repair(edit self, number: Int, reason: Words, stamp: Stamp) {
   claim succeeds
-    == (old @place != :collected
+    == (old @place is not :collected | :returned
       and 1 <= number <= old @jobs.size
       and (old @jobs)[number - 1].consent is :agreed | :dropped
       and not (old @jobs)[number - 1].is_done)
@@ -328,7 +334,7 @@ pub fn Ticket.drop_repair(edit self, number: Int, reason: Words, stamp: Stamp) {
 
   index = @index_of(number)
   Job { consent, is_done, .. } = @jobs[index]
-  if @place == :collected { fail Refusal.ticket_closed }
+  if @place.is_closed() { fail Refusal.ticket_closed }
   if consent == :dropped { return }
   if consent != :agreed { fail Refusal.not_a_repair }
   if is_done { fail Refusal.work_already_done }
@@ -338,7 +344,7 @@ pub fn Ticket.drop_repair(edit self, number: Int, reason: Words, stamp: Stamp) {
 
 pub fn Ticket.correct_price(edit self, number: Int, price: Price, reason: Words, stamp: Stamp) {
   claim succeeds
-    == (old @place != :collected
+    == (old @place is not :collected | :returned
       and 1 <= number <= old @jobs.size
       and takes_price((old @jobs)[number - 1], price, old @changes))
   claim if succeeds { @jobs[number - 1].price() == price }
@@ -371,7 +377,7 @@ pub fn Ticket.correct_price(edit self, number: Int, price: Price, reason: Words,
 
   index = @index_of(number)
   old_price = @jobs[index].price()
-  if @place == :collected { fail Refusal.ticket_closed }
+  if @place.is_closed() { fail Refusal.ticket_closed }
   if not @jobs[index].consent.is_given() { fail Refusal.not_approved }
   if price == old_price { return }
   if price > @jobs[index].quote.price { fail Refusal.price_too_high }
@@ -399,10 +405,48 @@ pub fn Ticket.collect(edit self, stamp: Stamp) {
   claim succeeds == (old @place == :ready)
   claim if succeeds { @is_closed_from(old self, stamp) }
 
-  if @place == :collected { fail Refusal.code_used }
+  if @place.is_closed() { fail Refusal.code_used }
   if @place != :ready { fail Refusal.not_ready }
   @place = :collected
   @collected = stamp
+}
+
+// Whether this is `before` once it has been given back, with its unfinished work called off, one
+// more entry in its record, and nothing else changed.
+pub spec fn Ticket.is_returned_from(self, before: Ticket, reason: Words, stamp: Stamp) -> Bool {
+  before.place == :shelf
+    and self
+      == Ticket { ..before, place: :returned, collected: stamp, jobs: @jobs, changes: @changes }
+    and @changes == before.changes + [Change { kind: :returned, stamp, reason }]
+    and @jobs.size == before.jobs.size
+    and every index, job in before.jobs {
+      @jobs[index] == Job { ..job, consent: consent_after_return(job) }
+    }
+}
+
+spec fn consent_after_return(job: Job) -> Consent {
+  match (job.consent, job.is_done) {
+    (:agreed, false) => :dropped
+    (:approved, false) => :declined
+    else => job.consent
+  }
+}
+
+pub fn Ticket.give_back(edit self, reason: Words, stamp: Stamp) {
+  claim succeeds == (old @place == :shelf)
+  claim if succeeds { @is_returned_from(old self, reason, stamp) }
+
+  if @place.is_closed() { fail Refusal.code_used }
+  if @place != :shelf { fail Refusal.not_on_shelf }
+  for edit job in @jobs {
+    if job.consent.is_given() and not job.is_done {
+      job.consent = if job.consent == :agreed { :dropped } else { :declined }
+    }
+  }
+
+  @place = :returned
+  @collected = stamp
+  @changes.push(Change { kind: :returned, stamp, reason })
 }
 
 pub spec fn Ticket.differs_only_in_code(self, other: Ticket) -> Bool {
@@ -411,12 +455,13 @@ pub spec fn Ticket.differs_only_in_code(self, other: Ticket) -> Bool {
 
 pub fn Ticket.replace_code(edit self, code_hash: CodeHash, replacement: CodeReplacement) {
   claim succeeds
-    == (old @place != :collected and old @code_replacements.size < max_code_replacements)
+    == (old @place is not :collected | :returned
+      and old @code_replacements.size < max_code_replacements)
   claim if succeeds { @code_hash == code_hash }
   claim if succeeds { @code_replacements == old @code_replacements + [replacement] }
   claim self == Ticket { ..old self, code_hash: @code_hash, code_replacements: @code_replacements }
 
-  if @place == :collected { fail Refusal.ticket_closed }
+  if @place.is_closed() { fail Refusal.ticket_closed }
   if @code_replacements.size >= max_code_replacements { fail Refusal.too_many_codes }
   @code_hash = code_hash
   @code_replacements.push(replacement)

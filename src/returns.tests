@@ -1,0 +1,145 @@
+// Giving shoes back unfinished.
+import server/scenarios { checkpoint, power_loss, start }
+import ./shop {
+  boots, clerk, cobbler, enter_code, expect_no_trace, give_back, open, refusal, signed_in,
+  with_shop,
+}
+
+with scenarios
+
+test "a return calls off the unfinished work, and bills the rest" {
+  with_shop(() => {
+    slip = open(boots())
+    path = slip.path()
+    for price in ["8.00", "12.00", "5.00"] { _ = slip.propose("left", price) }
+    for number in 3..=4 { _ = slip.answer(number, "yes") }
+    for step in ["bench", "jobs/1/done", "jobs/3/done"] { _ = cobbler().post("{path}/{step}", "") }
+    _ = slip.correct(1, "20.00")
+
+    expect refusal(slip.drop(4)) == "409 not_a_repair"
+    expect refusal(slip.correct(5, "4.00")) == "409 not_approved"
+    expect refusal(give_back(clerk(), slip.code)) == "409 not_on_shelf"
+
+    expect cobbler().post("{path}/shelf", "").status() == 200
+    bill = give_back(clerk(), slip.code)
+    expect bill.status() == 200 and bill.json_at("total") == "28.00"
+    expect bill.json_at("lines")
+      == `[{"shoes":"pair","work":"heels","price":20.00},{"shoes":"left","work":"restitch","price":8.00}]`
+
+    closed = clerk().get(path)
+    expect closed.text_at("place") == "returned" and closed.text_at("collected.by") == "ann"
+    expect List.filled_by(5, index => closed.text_at("jobs.{index}.consent"))
+      == ["agreed", "dropped", "approved", "declined", "unanswered"]
+    expect closed.int_at("changes.size") == 2 and closed.text_at("changes.0.kind") == "repriced"
+    expect slip.changes()[1] == `{"kind":"returned","stamp":"ann","reason":"moving away"}`
+
+    power_loss()
+    start([])
+    expect clerk().get(path).body == closed.body and clerk().get("{path}/bill").body == bill.body
+  })
+}
+
+test "ready shoes go by pickup, and can't be returned before or after it" {
+  with_shop(() => {
+    slip = open(boots())
+    slip.repair([1, 2])
+    _ = slip.add_repair("left", "3.00")
+    slip.repair([3])
+    expect refusal(give_back(clerk(), slip.code)) == "409 not_on_shelf"
+    expect enter_code(clerk(), slip.code).json_at("total") == "87.50"
+    expect refusal(give_back(clerk(), slip.code)) == "409 code_used"
+  })
+}
+
+test "a return takes the current code once, and closes the ticket as a pickup does" {
+  with_shop(() => {
+    slip = open(boots())
+    code = slip.replace_code().text_at("claim_code")
+    expect refusal(give_back(clerk(), slip.code)) == "404 unknown_code"
+    expect give_back(clerk(), code[1..]).text_at("field") == "code"
+    expect give_back(clerk(), code, reason: " ").text_at("field") == "reason"
+
+    ann = clerk().with_header("idempotency-key", "return")
+    for _ in 0..2 {
+      bill = give_back(ann, code.lower_ascii().replace("-", ""))
+      expect bill.json_at("lines") == "[]" and bill.json_at("total") == "0.00"
+    }
+
+    expect refusal(give_back(signed_in("bo"), code)) == "409 code_used"
+    expect refusal(enter_code(signed_in("bo"), code)) == "409 code_used"
+    for (place, count) in [("returned", 1), ("shelf", 0), ("collected", 0)] {
+      expect clerk().get("/tickets?place={place}").int_at("tickets.size") == count
+    }
+
+    for reply in [
+      slip.propose("left", "4"),
+      slip.add_repair("left", "4"),
+      slip.replace_code(),
+      slip.answer(1, "yes"),
+      slip.drop(1),
+      slip.correct(1, "24.50"),
+    ] {
+      expect refusal(reply) == "409 ticket_closed"
+    }
+
+    for step in ["bench", "shelf", "jobs/1/done", "ready"] {
+      expect cobbler().post("{slip.path()}/{step}", "").status() == 409
+    }
+  })
+}
+
+test "no reason or added repair holds a working code, even the one that's being entered" {
+  with_shop(() => {
+    since = checkpoint()
+    (slip, other) = (open(boots()), open(boots()))
+    listed = clerk().get("/tickets").body
+    text = "slip {slip.code}"
+    for reply in [
+      slip.drop(2, text),
+      slip.correct(1, "20.00", text),
+      slip.add_repair("left", "3", text),
+      give_back(clerk(), slip.code, text),
+      give_back(clerk(), other.code, text),
+    ] {
+      expect refusal(reply) == "400 code_in_text"
+    }
+
+    expect clerk().get("/tickets").body == listed
+    expect_no_trace(since, slip.code)
+
+    // Other refusals come first.
+    _ = cobbler().post("{other.path()}/bench", "")
+    expect refusal(give_back(clerk(), other.code, text)) == "409 not_on_shelf"
+    expect refusal(give_back(clerk(), "0000-0000-0000", text)) == "404 unknown_code"
+
+    expect give_back(clerk(), slip.code).status() == 200
+    expect clerk().post("/tickets", boots().replace("brown brogues", slip.code)).status() == 201
+  })
+}
+
+test "a ticket that has had its last correction can still have a drop and a return" {
+  with_shop(() => {
+    slip = open(boots())
+    for reply in [
+      cobbler().post("{slip.path()}/repairs", `{"shoes":"left","work":"new lace","price":3}`),
+      cobbler().post("{slip.path()}/jobs/2/drop", `{"reason":"too dear"}`),
+      slip.correct(1, "20", by: "cy"),
+      give_back(cobbler(), slip.code),
+      clerk().post("{slip.path()}/shelf", ""),
+    ] {
+      expect reply.status() == 403
+    }
+
+    expect refusal(cobbler().post("{slip.path()}/shelf", "")) == "409 not_on_bench"
+    expect slip.drop(2, " ").status() == 400
+
+    for round in 0..100 {
+      expect slip.correct(1, "{24 - round % 2}.00").status() == 200
+    }
+
+    expect slip.correct(1, "23.00").status() == 200
+    expect refusal(slip.correct(1, "22.00")) == "409 too_many_corrections"
+    expect slip.drop(2).status() == 200 and give_back(clerk(), slip.code).status() == 200
+    expect clerk().get(slip.path()).int_at("changes.size") == 102
+  })
+}
