@@ -46,6 +46,27 @@ test "a code that's typed at pickup is never stored, logged or sent back, whatev
   })
 }
 
+test "a code that's typed at a return is never stored, logged or sent back, whatever comes of it" {
+  spelling = each(0..6)
+  with_shop(() => {
+    since = checkpoint()
+    slip = open(brogues())
+    typed = spellings(slip.code)[spelling]
+    var replies: List<Reply> = [
+      give_back(with_key("mistyped"), "{typed}!"),
+      give_back(with_key("no-reason"), typed, reason: " "),
+      give_back(with_key("quoted"), typed, reason: typed),
+      give_back(cobbler(), typed),
+    ]
+
+    for key in ["return", "return", "again"] { replies.push(give_back(with_key(key), typed)) }
+
+    expect replies.map(reply => reply.status()) == [400, 400, 400, 403, 200, 200, 409]
+    expect not replies.any(reply => reply.contains(typed))
+    expect_no_trace(since, slip.code)
+  })
+}
+
 test "a code that's mistaken for its ticket's id isn't logged, though a changed ticket's id is" {
   with_shop(() => {
     slip = open(brogues())

@@ -1,4 +1,5 @@
 // Giving shoes back unfinished.
+import tasks
 import server/scenarios { checkpoint, power_loss, start }
 import ./shop {
   boots, clerk, cobbler, enter_code, expect_no_trace, give_back, open, refusal, signed_in,
@@ -141,5 +142,75 @@ test "a ticket that has had its last correction can still have a drop and a retu
     expect refusal(slip.correct(1, "22.00")) == "409 too_many_corrections"
     expect slip.drop(2).status() == 200 and give_back(clerk(), slip.code).status() == 200
     expect clerk().get(slip.path()).int_at("changes.size") == 102
+  })
+}
+
+test "when two clerks return the same shoes at the same moment, it works for just one" {
+  with_shop(() => {
+    slip = open(boots())
+    names = ["ann", "bo"]
+    replies =
+      simulate(only: [], () => tasks.map(names, name => give_back(signed_in(name), slip.code)))
+    winner = replies.find_where(reply => reply.status() == 200) else panic("neither was served")
+    expect refusal(replies[1 - winner]) == "409 code_used"
+    expect slip.changes()
+      == [`{"kind":"returned","stamp":"` + names[winner] + `","reason":"moving away"}`]
+  })
+}
+
+test "when a return races a move to the bench, just one of those succeeds" {
+  with_shop(() => {
+    slip = open(boots())
+    (returned, moved) = simulate(only: [], () => {
+      tasks.all(
+        () => give_back(clerk(), slip.code),
+        () => cobbler().post("{slip.path()}/bench", ""),
+      )
+    })
+
+    place = clerk().get(slip.path()).text_at("place")
+    if returned.status() == 200 {
+      expect refusal(moved) == "409 not_on_shelf" and place == "returned"
+    } else {
+      expect refusal(returned) == "409 not_on_shelf" and moved.status() == 200 and place == "bench"
+    }
+  })
+}
+
+// The added repair takes ready shoes to the shelf, so either route could be the one that works.
+test "when a pickup races an added repair and a return, the shoes leave once" {
+  with_shop(() => {
+    slip = open(boots())
+    slip.repair([1, 2])
+    (picked_up, returned) = simulate(only: [], () => {
+      tasks.all(
+        () => enter_code(signed_in("bo"), slip.code),
+        () => {
+          _ = slip.add_repair("left", "3")
+          give_back(clerk(), slip.code)
+        },
+      )
+    })
+
+    if picked_up.status() == 200 {
+      expect picked_up.json_at("total") == "84.50" and refusal(returned) == "409 code_used"
+    } else {
+      expect returned.json_at("total") == "84.50"
+      expect refusal(picked_up) is "409 not_ready" | "409 code_used"
+    }
+  })
+}
+
+test "whatever fails, one clerk gets a return's bill once both have retried" {
+  with_shop(() => {
+    slip = open(boots())
+    clerks = ["ann", "bo"].map(name => signed_in(name).with_header("idempotency-key", "return"))
+    firsts = simulate(() => tasks.map(clerks, each_clerk => give_back(each_clerk, slip.code)))
+
+    retries = tasks.map(clerks, each_clerk => give_back(each_clerk, slip.code))
+    winner = retries.find_where(reply => reply.status() == 200) else panic("neither was served")
+    expect refusal(retries[1 - winner]) == "409 code_used"
+    expect firsts[1 - winner].end is not :status(200)
+    expect slip.changes().size == 1
   })
 }
