@@ -112,5 +112,15 @@ pub fn code_changes_no_reply(
   // The texts hold neither code, so they're refused in both runs or in neither.
   prove state.has_working_code_in(call.texts()) == (old state).has_working_code_in(call.texts())
   after = outcome_of(state, asked_id, call)
+
+  // There are too many calls for one search, so these take a few at a time.
+  spec agree = not twin.differs_only_in_code(ticket) or identical(before, after)
+  prove if call is :open(_, _, _) | :show | :show_bill | :replace_code(_, _) { agree }
+  prove if call is :move_to_bench | :move_to_shelf | :move_to_ready { agree }
+  prove if call is :finish_job(_) | :propose_extra(_) | :record_answer(_, _) { agree }
+  prove if call is :add_repair(_, _) | :drop_repair(_, _, _) | :correct_price(_, _, _, _) { agree }
+  prove if call is :pick_up(_, _) { agree }
+  prove if call is :give_back(_, _, _) { agree }
+
   proof_only(not twin.differs_only_in_code(ticket) or identical(before, after))
 }
