@@ -17,7 +17,8 @@ releases shoes against a one-time claim code.
 | `HOST`, `PORT` | Where it listens, 127.0.0.1:8080 by default |
 | `HOSTS` | The names that it's called by, if other machines reach it. Put a TLS proxy in front then |
 
-The service makes no backups, so losing the folder loses the tickets.
+The service makes no backups, so losing the folder loses the tickets. Copy it before an upgrade,
+since an earlier version may not open what a later one has saved.
 
 One ticket, from drop-off to pickup:
 
@@ -60,27 +61,42 @@ One ticket, from drop-off to pickup:
 | `GET /tickets?place=&customer=&limit=&from=` | all staff | | `tickets`, oldest first, and `next`, to pass as `from` |
 | `GET /healthz` | anyone | | 200 |
 
-- `shoes` is `left`, `right` or `pair`, and `place` is `shelf`, `bench`, `ready` or `collected`.
-- Repairs and extras are the ticket's `jobs`, numbered from 1. A job's `consent` is `agreed` for a
-  repair, and `unanswered`, `approved` or `declined` for an extra.
+- `shoes` is `left`, `right` or `pair`, and `place` is `shelf`, `bench`, `ready`, `collected` or
+  `returned`. In the last two the ticket is closed, and `collected` says who released the shoes, and
+  when.
+- Repairs and extras are the ticket's `jobs`, numbered from 1. A job's `consent` is `agreed` or
+  `dropped` for a repair, and `unanswered`, `approved` or `declined` for an extra.
+- A price can be corrected to anything from 0 to the job's first price, 100 times for each ticket.
+- Shoes are returned only from the shelf, so a cobbler puts them down first. A return drops their
+  unfinished repairs, and declines their unfinished approved extras.
+- A ticket's `changes` are its record, oldest first. Each has a `stamp` and a `kind`:
+
+  | `kind` | Also has |
+  |-|-|
+  | `added` | `job`, the job's number |
+  | `dropped` | `job`, `reason` |
+  | `repriced` | `job`, `reason`, `old_price`, `new_price` |
+  | `returned` | `reason` |
+
 - A ticket has 1 to 100 jobs, a price is 0 to 1,000,000 with at most two decimal places, and a text
-  has up to 500 bytes. A page has up to 200 tickets, and 50 by default.
+  has up to 500 bytes. A page has up to 200 tickets, and 50 by default. A page of very large
+  tickets has fewer, so follow `next`.
 - `customer` finds the names that have each of its words, in any order, so "lee pat" finds
   "Pat  Lee", and "Le" doesn't. Case, accents and apostrophes are ignored.
 - A refusal looks like `{"error": "not_ready", "message": "The shoes aren't ready yet."}`.
 - A claim code is shown once, and only its hash is stored. If it's lost, find the ticket by
   `customer` and replace the code.
-- A request gets 400 `code_in_text`, and changes nothing, if its `customer`, `description`, `work` or
-  `identity_check` holds a working code. That's the current code of any ticket that isn't closed,
-  even the one that's being replaced. Any other refusal comes first.
+- A request gets 400 `code_in_text`, and changes nothing, if its `customer`, `description`, `work`,
+  `reason` or `identity_check` holds a working code. That's the current code of any ticket that isn't
+  closed, even the one that's being replaced or entered. Any other refusal comes first.
 - A text holds a code if a pickup would read any stretch of it as that code. Used and replaced codes
   are accepted, and so are license numbers. A code that's disguised in some other way, as with dots
   between its groups, or split between two texts, isn't caught.
 - Texts that are already stored stay as they are. If one shows a working code, replace that code.
 - The refusal for an unknown JSON field repeats its name to the sender, even if that's a code.
-- To retry a write safely for up to a day, send an `Idempotency-Key` header. A retried pickup then
-  gets its bill again. A retry of a request that made a code gets 409 `already_done`, so replace that
-  code.
+- To retry a write safely for up to a day, send an `Idempotency-Key` header. A retried pickup or
+  return then gets its bill again. A retry of a request that made a code gets 409 `already_done`, so
+  replace that code.
 - Use a new random key each time that a clerk enters something. If the key came from the claim code,
   a clerk who entered a used code would get its bill again, and not `code_used`.
 
@@ -88,37 +104,47 @@ One ticket, from drop-off to pickup:
 
 **Proved of every change to the store,** whichever route makes it (src/state.stet, and the claims
 on `Ticket`):
-- Shoes are never ready or collected while an agreed repair or an approved extra isn't marked done,
-  and they skip no place on the way. A pair can't be split, because a ticket has only one place.
-- Ready shoes go back to the shelf only with a first yes to an extra.
+- Shoes are never ready, collected or returned while an agreed repair or an approved extra isn't
+  marked done. They become ready only from the bench, are collected only when ready, and are returned
+  only from the shelf. A pair can't be split, because a ticket has only one place.
+- Ready shoes go back to the shelf only with a first yes to an extra, or an added repair.
 - A job is marked done only at the bench, and only if the customer asked for it. It then stays done.
-- No job is dropped or repriced, one that's added later starts unanswered, and a declined one stays
-  declined.
+- No job is removed, and its shoes, work and first price never change. It never costs more than that
+  first price.
+- A job that's added later starts as an agreed repair or an unanswered extra. A dropped one stays
+  dropped, and a declined one stays declined.
+- Each added or dropped repair, corrected price and return comes with a new entry in `changes`, and
+  no entry is removed or edited. A return's one entry stands for the repairs that it drops.
 - A ticket is never removed, and a closed one never changes. Its customer, description, shoes and
   opening stamp stay as they were.
-- A code changes only along with a new entry in the ticket's record, and no entry is dropped or
-  edited. Each new stamp has the name of whoever made the change, and its time.
+- A code changes only along with a new entry in `code_replacements`, and no entry is removed or
+  edited.
+- Each new stamp has the name of whoever made the change, and its time.
 - No text is added in which a working code is found. Finding the codes in a text is only tested.
 
 **Proved of each action** (src/ticket.stet, src/pickup.stet, src/bill.stet and src/replies.stet):
-- Opening, moving to the bench or to ready, finishing a job, proposing, answering and replacing a
-  code each accept exactly the requests that the rules allow, and change just what was asked for.
-  Saving a change refuses only a text in which a working code is found.
+- Opening, moving shoes, finishing a job, proposing, answering, adding or dropping a repair,
+  correcting a price and replacing a code each accept exactly the requests that the rules allow, and
+  change just what was asked for. Saving a change refuses only a text in which a working code is
+  found.
 - A pickup closes only a ready ticket whose hash is that of the code that was entered, and changes
   nothing else. It accepts such a code, refuses a used one, and refuses all unknown ones alike.
-- A bill lists exactly the agreed repairs and the approved extras, and its total is their sum. At
-  pickup those are exactly the jobs that are marked done.
-- A ticket's reply has its drop-off details, place, jobs, stamps and record of codes as they're
-  stored.
+- A return treats codes in the same way, for shoes on the shelf, but also refuses a reason in which a
+  working code is found. It closes the ticket, calls off just the unfinished work, and adds one
+  entry.
+- A bill lists exactly the agreed repairs and the approved extras at their current prices, and its
+  total is their sum. At a pickup or a return those are exactly the jobs that are marked done.
+- A ticket's reply has its drop-off details, place, jobs, current prices, stamps and both records as
+  they're stored.
 
 These stop short of the handlers. That each one calls the right action with what it was sent, and
 sends the right JSON back, is only tested.
 
 **Proved of the secret** (src/privacy.stet): changing a ticket's stored code makes no difference to
 any ticket, bill or refusal that comes of opening, reading or changing one ticket, unless one of those
-two codes is entered at pickup or found in one of the request's texts. The proof has its own list of
-what each route calls, so a new route isn't covered until it's added. It leaves out `GET /tickets`,
-timing, and anything that a handler adds to a reply, such as a header.
+two codes is entered at a pickup or a return, or found in one of the request's texts. The proof has
+its own list of what each route calls, so a new route isn't covered until it's added. It leaves out
+`GET /tickets`, timing, and anything that a handler adds to a reply, such as a header.
 
 **Proved of the routes:** all but `GET /healthz` need a signed-in caller.
 
@@ -126,18 +152,19 @@ The proofs trust the library's store, and are about calls that neither panic nor
 
 **Checked on every write, and not proved:**
 - Only counter staff open a ticket, record an answer, change a bill or a code, or release shoes.
-  Only cobblers propose an extra, mark a job done, or move shoes to the bench or to ready.
+  Only cobblers propose an extra, mark a job done, or move shoes to or from the bench.
 - No two tickets have the same code.
 
 **Only tested:**
 - Checking tokens, and which role may call each route.
-- That a pickup is the only way to close a ticket. The store's rules can't see whether a code was
-  entered.
+- That a pickup and a return are the only ways to close a ticket. The store's rules can't see whether
+  a code was entered.
 - Making, reading and hashing codes; lists and searches; and the numbers in the limits.
 - That the codes found in a text are just those that a pickup would read there, and that other
   refusals come before `code_in_text`.
 - That lists and headers give away nothing about a code, and that a first code, a replacement, or
-  one that's typed at pickup or refused in a text never reaches the disk or the log.
-- Races: two clerks with one code, a pickup against a late yes or a replacement, and a text that
-  holds a code against that code's replacement.
+  one that's typed at a pickup or a return or refused in a text never reaches the disk or the log.
+- Races: two clerks with one code, by either route; a pickup against a late yes, an added repair or a
+  replacement; a return against a move to the bench; a drop against finishing that job; two
+  corrections; and a text that holds a code against that code's replacement.
 - That a slip stays good and a code works just once when the server crashes or the disk fails.
