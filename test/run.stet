@@ -1,6 +1,6 @@
-// Tries the built server on real sockets and files: the largest ticket, a race between many clerks,
-// a kill, 20,000 tickets, and bad settings. It's run in an empty folder, with the program's path in
-// PROGRAM, a free port in PORT, and its address in URL.
+// Tries the built server on real sockets and files: the largest ticket, the longest record, races
+// between many clerks, a kill, 20,000 tickets, and bad settings. It's run in an empty folder, with
+// the program's path in PROGRAM, a free port in PORT, and its address in URL.
 import exec
 import json { Json }
 import settings
@@ -12,11 +12,13 @@ const cobbler_token = "cobbler-0123456789abcdef"
 
 type Money = Decimal(2)
 
-data Quote { shoes: Text, work: Text, price: Int }
+data Quote is Json { shoes: Text, work: Text, price: Int }
 data DropOff is Json { customer: Text, description: Text, shoes: Text, repairs: List<Quote> }
 data Slip is Json { id: Text, claim_code: Text }
 data Bill is Json { total: Money }
-data Listed { id: Text }
+data Change { kind: Text }
+data Record is Json { changes: List<Change> }
+data Listed is Json { id: Text }
 data Page is Json { tickets: List<Listed>, next: Text? }
 
 fn launch(cobblers: Setting) -> exec.Child {
@@ -52,12 +54,42 @@ fn largest_drop_off() -> DropOff {
 }
 
 // Returns none if the code has been used.
-fn pick_up(clerk: web.Client, code: Str) -> Bill? {
-  body = json.object().put("code", code).finish()
-  :response(reply) = clerk.send("/pickups", web.Request { method: "POST", body: :json(body) })
+fn release(clerk: web.Client, route: Str, body: Str) -> Bill? {
+  :response(reply) = clerk.send("/{route}", web.Request { method: "POST", body: :json(body) })
     else panic("the server didn't reply")
   if reply.status == 409 and reply.body.contains("code_used") { return none }
   json.decode<Bill>(reply.body)
+}
+
+fn pick_up(clerk: web.Client, code: Str) -> Bill? {
+  release(clerk, "pickups", json.object().put("code", code).finish())
+}
+
+// Gives a ticket the longest record that it can have, ending with a return that many clerks race
+// for, and returns its id.
+fn return_the_most_changed_ticket(clerk: web.Client, cobbler: web.Client) -> Text {
+  text = longest_text()
+  slip = clerk.post_json<Slip>("/tickets", json.encode(drop_off_of(text)))
+  repair = json.encode(Quote { shoes: "pair", work: text, price: 1_000_000 })
+  for _ in 2..=100 {
+    _ = clerk.post_json<Listed>("/tickets/{slip.id}/repairs", repair)
+  }
+
+  correction = json.object().put("price", 0).put("reason", text).finish()
+  reason = json.object().put("reason", text).finish()
+  for number in 1..=100 {
+    _ = clerk.post_json<Listed>("/tickets/{slip.id}/jobs/{number}/price", correction)
+    _ = clerk.post_json<Listed>("/tickets/{slip.id}/jobs/{number}/drop", reason)
+  }
+
+  for place in ["bench", "shelf"] {
+    _ = cobbler.request("/tickets/{slip.id}/{place}", web.Request { method: "POST" })
+  }
+
+  body = json.object().put("code", slip.claim_code).put("reason", text).finish()
+  bills = tasks.map_index(32, _ => release(clerk, "returns", body)).filter_map(bill => bill)
+  if bills != [Bill { total: 0 }] { panic("the return worked {bills.size} times") }
+  slip.id
 }
 
 // Returns how many tickets there are, reading the largest pages that can be asked for.
@@ -134,16 +166,20 @@ fn main() {
   bills = tasks.map_index(32, _ => pick_up(clerk, code)).filter_map(bill => bill)
   if bills != [Bill { total: 100_000_000 }] { panic("the code worked {bills.size} times") }
 
+  returned = return_the_most_changed_ticket(clerk, cobbler)
+
   _ = exec.stop(server, :kill, 0s)
   server = start()
   if pick_up(clerk, code) is not none { panic("the code worked again after a kill") }
   if clerk.get_json<Bill>("/tickets/{slip.id}/bill") != bills[0] { panic("the bill changed") }
+  entry_count = clerk.get_json<Record>("/tickets/{returned}").changes.size
+  if entry_count != 300 { panic("the record has {entry_count} entries") }
 
   for _ in 0..200 {
     _ = clerk.post_json<Slip>("/tickets", json.encode(largest_drop_off()))
   }
 
-  if count_tickets(clerk) != 201 { panic("the list has lost or repeated a ticket") }
+  if count_tickets(clerk) != 202 { panic("the list has lost or repeated a ticket") }
 
   search_a_crowd(clerk)
   hide_a_code_in_the_largest_ticket(clerk)
