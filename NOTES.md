@@ -1,7 +1,8 @@
 # Notes
 
 ## Open questions about the spec
-None.
+- Where should ready shoes go when a done mark is taken back? The request for that route doesn't say,
+  and by rule 1 they can't stay ready. They go to the shelf, as they do for any other new work.
 
 ## Rules that must always hold
 1. My two shoes are always in the same place, and neither is ready until the work on both is done.
@@ -14,7 +15,7 @@ None.
 4. My claim code works once, even if two clerks enter it at the same moment, by either route.
 5. My ticket is never lost, and once my shoes have left, neither it nor my bill changes.
 6. Only counter staff can change my bill, give out my code or release my shoes. Only cobblers can
-   say that the work is done.
+   say that the work is done, or take that back.
 7. My claim code is shown once, to the clerk who hands it to me. While it works, no request gets it
    stored, logged or shown again, in any form that a pickup would take. No reply tells anything about
    it to someone who didn't send it.
@@ -23,13 +24,18 @@ None.
 9. A search for my whole name finds my ticket, in any case, and with or without its accents.
 10. Every added or dropped repair, corrected price and return is on record, with who did it and when.
     No entry is ever edited or removed.
+11. A done job stays done unless a cobbler takes back its mark. That changes none of my other jobs,
+    none of my answers and none of my prices.
 
 ## Other rules
-- A cobbler marks each job done, and can only do so while the shoes are on the bench. That can't be
-  undone.
+- A cobbler marks each job done, and can only do so while the shoes are on the bench.
+- Any cobbler can take back a done mark while the ticket is open, wherever the shoes are, and any
+  number of times. The job is then like one that was never marked. It adds no entry to the record.
+- Taking back the mark of a job that isn't done changes nothing, and leaves ready shoes ready. A
+  closed ticket still refuses it.
 - An extra can be proposed or answered while the ticket is open. An unanswered one doesn't hold the
   shoes up.
-- A late yes or an added repair sends ready shoes back to the shelf.
+- A late yes, an added repair or a mark that's taken back sends ready shoes back to the shelf.
 - A cobbler can put shoes down, from the bench to the shelf. Finished jobs stay finished.
 - An added repair is agreed at once, and has an extra's limits. Dropped repairs count toward them.
 - A repair can be dropped until it's done, and that's final. An extra is declined, and not dropped.
