@@ -30,22 +30,23 @@ type Audience = anyone | all_staff | counter_staff | cobblers
 
 // This is README.md's table. A new route fails the test below until it's listed here.
 table audience(route: Str) -> Audience? {
-  "GET /healthz"                         => :anyone
+  "GET /healthz"                          => :anyone
   "GET /tickets" or "GET /tickets/:id" or "GET /tickets/:id/bill" => :all_staff
   "POST /tickets" or "POST /pickups" or "POST /returns" => :counter_staff
   "POST /tickets/:id/jobs/:number/answer" or "POST /tickets/:id/claim-code" => :counter_staff
   "POST /tickets/:id/repairs" or "POST /tickets/:id/jobs/:number/drop" => :counter_staff
-  "POST /tickets/:id/jobs/:number/price" => :counter_staff
+  "POST /tickets/:id/jobs/:number/price"  => :counter_staff
   "POST /tickets/:id/bench" or "POST /tickets/:id/shelf" or "POST /tickets/:id/ready" => :cobblers
   "POST /tickets/:id/extras" or "POST /tickets/:id/jobs/:number/done" => :cobblers
-  else                                   => none
+  "POST /tickets/:id/jobs/:number/undone" => :cobblers
+  else                                    => none
 }
 
 test "each route lets in just those whom it's for" {
   with_shop(() => {
     id = open(brogues()).id
     routes = served_routes()
-    expect routes.size == 17
+    expect routes.size == 18
     for (method, pattern) in routes {
       meant_for = audience("{method} {pattern}") else panic("who may call {method} {pattern}?")
       path = pattern.replace(":id", id).replace(":number", "1")

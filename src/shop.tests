@@ -8,7 +8,10 @@ import ./main
 fn token(name: Str) -> Text { "{name}-0123456789abcdef" }
 
 pub fn with_shop(scene: fn()) {
-  staff = ["COUNTER_TOKENS=ann:{token("ann")},bo:{token("bo")}", "COBBLER_TOKENS=cy:{token("cy")}"]
+  staff = [
+    "COUNTER_TOKENS=ann:{token("ann")},bo:{token("bo")}",
+    "COBBLER_TOKENS=cy:{token("cy")},di:{token("di")}",
+  ]
 
   scenarios.run(main.main, settings: staff, scene)
 }
@@ -79,6 +82,10 @@ pub fn Slip.correct(
 ) -> Reply {
   body = `{"price":` + price + `,"reason":` + json.quote(reason) + "}"
   signed_in(by).post("{@path()}/jobs/{number}/price", body)
+}
+
+pub fn Slip.take_back(self, number: Int, by: Str = "cy") -> Reply {
+  signed_in(by).post("{@path()}/jobs/{number}/undone", "")
 }
 
 pub fn Slip.total(self) -> Text { clerk().get("{@path()}/bill").json_at("total") }

@@ -119,8 +119,12 @@ pub State is saved_state.Stored {
       if now is some(later) { may_mark_done(was, later) } else { true }
     })
 
-    kept_work_in_order = tx.keeps_rule("a job is done at the bench, and stays done", work_in_order)
+    kept_work_in_order = tx.keeps_rule("a job is marked done only at the bench", work_in_order)
     proved require kept_work_in_order
+
+    one_mark_alone = all_edits(before, after, loses_mark_alone)
+    kept_one_mark_alone = tx.keeps_rule("taking back a mark changes nothing else", one_mark_alone)
+    proved require kept_one_mark_alone
 
     no_code_in_text = tickets.all_changes(before.tickets, (_, was, now) => {
       if now is some(later) { not before.would_store_code(was, later) } else { true }
@@ -209,11 +213,12 @@ fn may_move(from: Place?, to: Place?) -> Bool {
   }
 }
 
-// Whether there's a first yes to an extra, or an added repair.
+// Whether there's a first yes to an extra, a mark that's taken back, or an added repair.
 fn has_new_work(was: Ticket, now: Ticket) -> Bool {
   any index in 0..now.jobs.size {
     if index < was.jobs.size {
-      was.jobs[index].consent == :unanswered and now.jobs[index].consent == :approved
+      (was.jobs[index].consent == :unanswered and now.jobs[index].consent == :approved)
+        or loses_mark(was, now, index)
     } else {
       now.jobs[index].consent == :agreed
     }
@@ -242,12 +247,31 @@ table may_become(was: Consent, now: Consent) -> Bool {
 
 fn may_mark_done(was: Ticket?, now: Ticket) -> Bool {
   every index in 0..now.jobs.size {
-    if was is some(earlier) and index < earlier.jobs.size and earlier.jobs[index].is_done {
-      now.jobs[index].is_done
-    } else {
-      was?.place == :bench or not now.jobs[index].is_done
-    }
+    was_done = was is some(earlier) and index < earlier.jobs.size and earlier.jobs[index].is_done
+    was_done or was?.place == :bench or not now.jobs[index].is_done
   }
+}
+
+fn loses_mark(was: Ticket, now: Ticket, index: Int) -> Bool {
+  was.jobs.get(index)?.is_done == true and now.jobs.get(index)?.is_done == false
+}
+
+// A change that takes back a mark does nothing else, except to send ready shoes to the shelf. So no
+// mark is lost as a side effect of a move, an answer, a drop, a correction or a return.
+fn loses_mark_alone(was: Ticket, now: Ticket) -> Bool {
+  every lost in 0..was.jobs.size {
+    not loses_mark(was, now, lost) or differs_only_in_mark(was, now, lost)
+  }
+}
+
+fn differs_only_in_mark(was: Ticket, now: Ticket, lost: Int) -> Bool {
+  now.place == (if was.place == :ready { :shelf } else { was.place })
+    and now.changes == was.changes
+    and now.code_replacements == was.code_replacements
+    and now.jobs.size == was.jobs.size
+    and every index, job in was.jobs {
+      now.jobs[index] == Job { ..job, is_done: job.is_done and index != lost }
+    }
 }
 
 // Whether saving `now` in place of `was` would add a text that holds a working code. Ask the state

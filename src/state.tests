@@ -151,11 +151,19 @@ fn Ticket.repaired(self, jobs: [Int]) -> Ticket {
   ticket
 }
 
+fn Ticket.put_down(self, done: [Int]) -> Ticket {
+  var ticket = copy self
+  ticket.move_to_bench()
+  for number in done { ticket.finish_job(number) }
+  ticket.move_to_shelf()
+  ticket
+}
+
 test "ready shoes don't go back for nothing, for a no, or for a yes that was given earlier" {
   (was, now) = each(
-    (with_extra([]).repaired([1]), with_extra([])),
-    (with_extra([]).repaired([1]), with_extra([:no])),
-    (with_extra([:yes]).repaired([1, 2]), with_extra([:yes])),
+    (with_extra([]).repaired([1]), with_extra([]).put_down(done: [1])),
+    (with_extra([]).repaired([1]), with_extra([:no]).put_down(done: [1])),
+    (with_extra([:yes]).repaired([1, 2]), with_extra([:yes]).put_down(done: [1, 2])),
   )
   expect broken(counter_role, was, now) == "ready shoes go back only for more work"
 }
@@ -200,13 +208,28 @@ fn on_bench(done: [Int]) -> Ticket {
   ticket
 }
 
-test "no job is done away from the bench, undone, or swapped for another" {
+test "no job is marked done away from the bench" {
+  expect broken(cobbler_role, opened([heel(), heel()]), on_bench([1]))
+    == "a job is marked done only at the bench"
+}
+
+test "no mark is taken back along with another change" {
+  two = opened([heel(), heel()])
   (was, now) = each(
-    (opened([heel(), heel()]), on_bench([1])),
-    (on_bench([1]), on_bench([])),
     (on_bench([1]), on_bench([2])),
+    (on_bench([1, 2]), on_bench([])),
+    (on_bench([1]), two),
+    (on_bench([1]), on_bench([]).after_drop(1)),
+    (on_bench([1]), on_bench([]).repriced(each(1, 2), 5)),
+    (on_bench([1]), on_bench([]).repriced(1, 5).repriced(1, 10)),
+    (on_bench([1]), with_changes(on_bench([]), two.after_drop(1).changes)),
+    (two.put_down(done: [1]), two.given_back()),
+    (opened().put_down(done: [1]), with_extra([])),
+    (opened().put_down(done: [1]), recoded([(1, "passport")])),
+    (with_extra([]).repaired([1]), with_extra([each(Answer.all)])),
+    (with_extra([:yes]).put_down(done: [2]), with_extra([:yes, :no])),
   )
-  expect broken(cobbler_role, was, now) == "a job is done at the bench, and stays done"
+  expect broken(cobbler_role, was, now) == "taking back a mark changes nothing else"
 }
 
 test "no new text holds a working code, though one that's already stored may" {
@@ -254,6 +277,9 @@ test "each role does only its own work" {
     (cobbler_role, at(:on_bench), at(:proposed)),
     (cobbler_role, at(:declined), at(:done)),
     (cobbler_role, at(:done), at(:ready)),
+    (cobbler_role, on_bench([1, 2]), on_bench([2])),
+    (cobbler_role, opened().put_down(done: [1]), opened()),
+    (cobbler_role, opened().repaired([1]), opened()),
   )
   for role in [0, counter_role, cobbler_role] {
     expect broken(role, was, now)

@@ -204,6 +204,30 @@ pub fn Ticket.finish_job(edit self, number: Int) {
   @jobs[index].is_done = true
 }
 
+pub fn Ticket.take_back_mark(edit self, number: Int) {
+  // Any job of an open ticket will do, wherever the shoes are, and even if it isn't marked done.
+  claim succeeds == (old @place is not :collected | :returned and 1 <= number <= old @jobs.size)
+  claim if succeeds {
+    @jobs[number - 1] == Job { ..(old @jobs)[number - 1], is_done: false }
+  }
+
+  // Nothing else changes, except that ready shoes that lose a mark go back to the shelf.
+  claim if succeeds {
+    was_done = (old @jobs)[number - 1].is_done
+    @place == if old @place == :ready and was_done { :shelf } else { old @place }
+  }
+
+  claim self == Ticket { ..old self, jobs: @jobs, place: @place }
+  claim @jobs.size == old @jobs.size
+  claim every index in 0..@jobs.size { index + 1 == number or @jobs[index] == (old @jobs)[index] }
+
+  index = @index_of(number)
+  if @place.is_closed() { fail Refusal.ticket_closed }
+  if not @jobs[index].is_done { return }
+  if @place == :ready { @place = :shelf }  // There's more work to do.
+  @jobs[index].is_done = false
+}
+
 pub fn Ticket.move_to_ready(edit self) {
   // Nothing but unfinished work keeps shoes on the bench. An extra that nobody answers doesn't.
   claim succeeds

@@ -10,6 +10,7 @@ pub fn add_routes(edit router: http.Router<Text>) {
   router.write("POST /tickets/:id/bench", move_to_bench)
   router.write("POST /tickets/:id/shelf", move_to_shelf)
   router.write("POST /tickets/:id/jobs/:number/done", finish_job)
+  router.write("POST /tickets/:id/jobs/:number/undone", take_back_mark)
   router.write("POST /tickets/:id/ready", move_to_ready)
   router.write("POST /tickets/:id/extras", propose_extra)
 }
@@ -29,6 +30,12 @@ fn move_to_shelf(cobbler: Cobbler, request: Request, id: Str) -> Response {
 fn finish_job(cobbler: Cobbler, request: Request, id: Str, number: Int) -> Response {
   database.write(request, cobbler.caller, (state, _) => {
     change_ticket(edit state, id, ticket => ticket.finish_job(number))
+  })
+}
+
+fn take_back_mark(cobbler: Cobbler, request: Request, id: Str, number: Int) -> Response {
+  database.write(request, cobbler.caller, (state, _) => {
+    change_ticket(edit state, id, ticket => ticket.take_back_mark(number))
   })
 }
 

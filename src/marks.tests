@@ -1,0 +1,128 @@
+// Taking back a done mark.
+import server/scenarios { power_loss, start }
+import ./shop { Slip, boots, clerk, cobbler, enter_code, give_back, open, refusal, with_shop }
+
+with scenarios
+
+// Has a cobbler post to each of these paths under the ticket's.
+fn work_on(slip: Slip, steps: [Str]) {
+  for step in steps {
+    expect cobbler().post("{slip.path()}/{step}", "").status() == 200
+  }
+}
+
+test "any cobbler can take back a mark, and the job can be marked again" {
+  with_shop(() => {
+    slip = open(boots())
+    work_on(slip, ["bench", "jobs/2/done"])
+
+    undone = slip.take_back(2, by: "di")
+    expect undone.status() == 200 and undone.text_at("place") == "bench"
+    expect undone.json_at("jobs.1")
+      == `{"number":2,"shoes":"pair","work":"soles","price":60.00,"consent":"agreed","done":false}`
+    expect undone.json_at("changes") == "[]" and slip.total() == "84.50"
+
+    work_on(slip, ["jobs/1/done", "jobs/2/done", "ready"])
+    expect enter_code(clerk(), slip.code).json_at("total") == "84.50"
+  })
+}
+
+test "a mark is taken back on the shelf, and a return then calls that job off" {
+  with_shop(() => {
+    slip = open(boots())
+    work_on(slip, ["bench", "jobs/1/done", "jobs/2/done", "shelf"])
+    expect refusal(slip.drop(2)) == "409 work_already_done"
+
+    undone = slip.take_back(2)
+    expect undone.status() == 200 and undone.text_at("place") == "shelf"
+    expect undone.json_at("jobs.0.done") == "true"
+
+    bill = give_back(clerk(), slip.code)
+    expect bill.int_at("lines.size") == 1 and bill.json_at("total") == "24.50"
+    expect clerk().get(slip.path()).text_at("jobs.1.consent") == "dropped"
+  })
+}
+
+test "an extra keeps its yes and its corrected price, and can then be declined" {
+  with_shop(() => {
+    slip = open(boots())
+    work_on(slip, ["bench"])
+    _ = slip.propose("left", "8.00")
+    _ = slip.answer(3, "yes")
+    work_on(slip, ["jobs/3/done"])
+    _ = slip.correct(3, "6.00")
+
+    expect slip.take_back(3).json_at("jobs.2")
+      == `{"number":3,"shoes":"left","work":"restitch","price":6.00,"consent":"approved","done":false}`
+    expect slip.total() == "90.50"
+
+    declined = slip.answer(3, "no")
+    expect declined.status() == 200 and slip.total() == "84.50"
+    expect declined.int_at("changes.size") == 1 and declined.text_at("changes.0.kind") == "repriced"
+  })
+}
+
+test "only a cobbler takes back a mark, and a job that has none stays as it is" {
+  with_shop(() => {
+    slip = open(boots())
+    work_on(slip, ["bench", "jobs/1/done"])
+    _ = slip.drop(2)
+    _ = slip.propose("left", "8.00")
+    marked = clerk().get(slip.path()).body
+
+    expect slip.take_back(1, by: "ann").status() == 403
+    expect clerk().get(slip.path()).json_at("jobs.0.done") == "true"
+
+    unmarked = marked.replace(`"done":true`, `"done":false`)
+    for number in [1, 1, 2, 3] {
+      reply = slip.take_back(number)
+      expect reply.status() == 200 and reply.body == unmarked
+    }
+
+    for number in [4, 0, -1, Int.min_value(), Int.max_value()] {
+      expect refusal(slip.take_back(number)) == "404 no_such_job"
+    }
+
+    power_loss()
+    start([])
+    expect clerk().get(slip.path()).json_at("jobs.0.done") == "false"
+    expect slip.drop(1).status() == 200
+  })
+}
+
+test "a closed ticket refuses it, whether or not the job is done" {
+  with_shop(() => {
+    returned = open(boots())
+    work_on(returned, ["bench", "jobs/1/done", "shelf"])
+    expect give_back(clerk(), returned.code).status() == 200
+    for number in 1..=2 {
+      expect refusal(returned.take_back(number)) == "409 ticket_closed"
+    }
+
+    expect returned.total() == "24.50"
+
+    collected = open(boots())
+    collected.repair([1, 2])
+    expect enter_code(clerk(), collected.code).status() == 200
+    expect refusal(collected.take_back(1)) == "409 ticket_closed"
+  })
+}
+
+test "ready shoes go back to the shelf, but only if they lose a mark" {
+  with_shop(() => {
+    slip = open(boots())
+    _ = slip.propose("left", "8.00")
+    slip.repair([1, 2])
+    ready = clerk().get(slip.path()).body
+    expect slip.take_back(3).body == ready
+
+    undone = slip.take_back(2)
+    expect undone.status() == 200 and undone.text_at("place") == "shelf"
+    expect undone.json_at("jobs.0.done") == "true" and undone.json_at("jobs.1.done") == "false"
+    expect clerk().get("/tickets?place=ready").int_at("tickets.size") == 0
+    expect refusal(enter_code(clerk(), slip.code)) == "409 not_ready"
+
+    slip.repair([2])
+    expect enter_code(clerk(), slip.code).json_at("total") == "84.50"
+  })
+}
