@@ -16,6 +16,8 @@ fn set_up(_name: Str) -> Customer {
   _ = slip.drop(7)
   _ = slip.correct(1, "10")
   slip.repair([1, 2, 3, 6])
+  _ = slip.take_back(2)
+  slip.repair([2])
   code = slip.replace_code().text_at("claim_code")
   expect enter_code(clerk(), code).status() == 200
   expect give_back(clerk(), open(brogues()).code).status() == 200
@@ -63,10 +65,9 @@ test "each route lets in just those whom it's for" {
   })
 }
 
-// The store's rules can't see a request, so they'd let a new route close a ticket with no code.
-test "no route releases shoes to a caller who hasn't got their code" {
-  place = each("shelf", "ready")
-  bodies = [
+// Each route accepts one of these, unless it opens a ticket or needs a real code.
+fn bodies() -> List<Text> {
+  [
     "",
     `{"code":"0000-0000-0000"}`,
     `{"code":"0000-0000-0000","reason":"moving away"}`,
@@ -76,6 +77,11 @@ test "no route releases shoes to a caller who hasn't got their code" {
     `{"price":1,"reason":"a slip"}`,
     quote("left", "dye", "4"),
   ]
+}
+
+// The store's rules can't see a request, so they'd let a new route close a ticket with no code.
+test "no route releases shoes to a caller who hasn't got their code" {
+  place = each("shelf", "ready")
 
   with_shop(() => {
     for (method, pattern) in served_routes() {
@@ -84,13 +90,43 @@ test "no route releases shoes to a caller who hasn't got their code" {
       if place == "ready" { slip.repair([1, 2]) }
       path = pattern.replace(":id", slip.id).replace(":number", "3")
       for client in [clerk(), cobbler()] {
-        for body in bodies { _ = client.call(method, path, body) }
+        for body in bodies() { _ = client.call(method, path, body) }
       }
 
       expect clerk().get(slip.path()).text_at("place") == match (place, pattern) {
         ("ready", "/tickets/:id/repairs") => "shelf"
         ("shelf", "/tickets/:id/bench") => "bench"
         else => place
+      }
+    }
+  })
+}
+
+// Nor can they tell which route has taken back a mark.
+test "no other route takes back a done mark" {
+  last_step = each("jobs/3/done", "shelf", "ready")
+  with_shop(() => {
+    for (method, pattern) in served_routes() {
+      for number in [1, 3] {
+        slip = open(brogues())
+        _ = slip.propose("left", "4")
+        _ = slip.answer(3, "yes")
+        for step in ["bench", "jobs/1/done", "jobs/2/done", "jobs/3/done", last_step] {
+          expect cobbler().post("{slip.path()}/{step}", "").status() == 200
+        }
+
+        path = pattern.replace(":id", slip.id).replace(":number", "{number}")
+        for client in [clerk(), cobbler()] {
+          for body in bodies() {
+            _ = client.call(method, path, body.replace("0000-0000-0000", slip.code))
+          }
+        }
+
+        shown = clerk().get(slip.path())
+        for job in 1..=3 {
+          is_taken_back = job == number and pattern == "/tickets/:id/jobs/:number/undone"
+          expect shown.json_at("jobs.{job - 1}.done") == "{not is_taken_back}"
+        }
       }
     }
   })

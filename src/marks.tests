@@ -1,4 +1,5 @@
 // Taking back a done mark.
+import tasks
 import server/scenarios { power_loss, start }
 import ./shop { Slip, boots, clerk, cobbler, enter_code, give_back, open, refusal, with_shop }
 
@@ -124,5 +125,55 @@ test "ready shoes go back to the shelf, but only if they lose a mark" {
 
     slip.repair([2])
     expect enter_code(clerk(), slip.code).json_at("total") == "84.50"
+  })
+}
+
+test "when it races a return, the job is billed just if its mark stayed" {
+  with_shop(() => {
+    slip = open(boots())
+    work_on(slip, ["bench", "jobs/1/done", "shelf"])
+    (undone, bill) = simulate(only: [], () => {
+      tasks.all(() => slip.take_back(1), () => give_back(clerk(), slip.code))
+    })
+
+    if undone.status() == 200 {
+      expect bill.json_at("total") == "0.00"
+    } else {
+      expect refusal(undone) == "409 ticket_closed" and bill.json_at("total") == "24.50"
+    }
+  })
+}
+
+test "when it races a pickup, the shoes leave with all their marks or they stay" {
+  with_shop(() => {
+    slip = open(boots())
+    slip.repair([1, 2])
+    (undone, picked_up) = simulate(only: [], () => {
+      tasks.all(() => slip.take_back(2), () => enter_code(clerk(), slip.code))
+    })
+
+    if undone.status() == 200 {
+      expect refusal(picked_up) == "409 not_ready" and undone.text_at("place") == "shelf"
+    } else {
+      expect refusal(undone) == "409 ticket_closed" and picked_up.json_at("total") == "84.50"
+    }
+  })
+}
+
+test "when it races a move to ready, the shoes never end up ready" {
+  with_shop(() => {
+    slip = open(boots())
+    work_on(slip, ["bench", "jobs/1/done", "jobs/2/done"])
+    (undone, ready) = simulate(only: [], () => {
+      tasks.all(() => slip.take_back(2, by: "di"), () => cobbler().post("{slip.path()}/ready", ""))
+    })
+
+    place = clerk().get(slip.path()).text_at("place")
+    expect undone.status() == 200
+    if ready.status() == 200 {
+      expect place == "shelf"
+    } else {
+      expect refusal(ready) == "409 work_not_done" and place == "bench"
+    }
   })
 }
