@@ -14,6 +14,7 @@ type Step =
   | to_shelf
   | finish(Number)
   | finish_all
+  | take_back(Number)
   | to_ready
   | propose
   | say_yes(Number)
@@ -100,6 +101,11 @@ fn Model.apply(edit self, step: Step) -> Bool {
     :propose => @cents.push(@next_price() * 100)
     :finish_all => panic("that's taken a job at a time")
     :finish(number) => return @finish(number)
+    :take_back(number) => {
+      if number > @cents.size { return false }
+      _ = @done.swap_remove(number)
+      if not @done.has_all(@wanted) { _ = @move("ready", "shelf") }
+    }
     :say_yes(number) => {
       if not @is_extra(number) or @declined.has(number) { return false }
       @wanted.add(number)
@@ -145,6 +151,7 @@ fn Visit.send(self, step: Step) -> Reply {
     :to_shelf => cobbler().post("{@slip.path()}/shelf", "")
     :finish(number) => @finish(number)
     :finish_all => panic("that's taken a job at a time")
+    :take_back(number) => @slip.take_back(number)
     :to_ready => cobbler().post("{@slip.path()}/ready", "")
     :propose => @slip.propose("right", "{@model.next_price()}")
     :say_yes(number) => @slip.answer(number, "yes")
@@ -189,6 +196,9 @@ fn Visit.compare(edit self, step: Step) {
     List.filled_by(shown.int_at("changes.size"), index => shown.text_at("changes.{index}.kind"))
   expect shown.text_at("place") == @model.place and kinds == @model.record
   expect @slip.total() == @model.total()
+  for number in 1..=@model.cents.size {
+    expect shown.json_at("jobs.{number - 1}.done") == "{@model.done.has(number)}"
+  }
 }
 
 fn Visit.get_ready(edit self) {
