@@ -10,5 +10,5 @@ limits src/main.stet
   nobody may use saved_state.Tx.skip_proof
   // Shoes are released only by the functions that look up their claim code.
   only src/pickup may use src/ticket.Ticket.collect, src/ticket.Ticket.give_back
-  // A done mark is taken back only by a cobbler's route.
-  only src/workshop may use src/ticket.Ticket.take_back_mark
+  // A done mark is taken back only by a cobbler's route, which the secrecy proof copies.
+  only src/workshop, src/privacy may use src/ticket.Ticket.take_back_mark

@@ -17,6 +17,7 @@ pub type Call =
   | move_to_bench
   | move_to_shelf
   | finish_job(Int)
+  | take_back_mark(Int)
   | move_to_ready
   | propose_extra(Quote)
   | record_answer(Int, Answer)
@@ -57,6 +58,7 @@ fn reply_to(edit state: State, id: Str, call: Call) -> Outcome {
     :move_to_bench => :ticket(save_change(edit state, id, it => it.move_to_bench()))
     :move_to_shelf => :ticket(save_change(edit state, id, it => it.move_to_shelf()))
     :finish_job(number) => :ticket(save_change(edit state, id, it => it.finish_job(number)))
+    :take_back_mark(number) => :ticket(save_change(edit state, id, it => it.take_back_mark(number)))
     :move_to_ready => :ticket(save_change(edit state, id, it => it.move_to_ready()))
     :propose_extra(quote) =>
       :ticket(save_change(edit state, id, it => it.propose_extra(quote), call.texts()))
@@ -117,6 +119,7 @@ pub fn code_changes_no_reply(
   spec agree = not twin.differs_only_in_code(ticket) or identical(before, after)
   prove if call is :open(_, _, _) | :show | :show_bill | :replace_code(_, _) { agree }
   prove if call is :move_to_bench | :move_to_shelf | :move_to_ready { agree }
+  prove if call is :take_back_mark(_) { agree }
   prove if call is :finish_job(_) | :propose_extra(_) | :record_answer(_, _) { agree }
   prove if call is :add_repair(_, _) | :drop_repair(_, _, _) | :correct_price(_, _, _, _) { agree }
   prove if call is :pick_up(_, _) { agree }

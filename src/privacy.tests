@@ -162,7 +162,9 @@ fn play_with_other_codes(edit worlds: two_worlds.Worlds) {
   // Tickets in every place get every kind of write, so that refusals are compared too.
   for slip in slips[2..] {
     _ = enter_code(signed_in("bo"), slip.code)
-    for step in ["ready", "jobs/1/done", "bench"] { _ = cobbler().post("{slip.path()}/{step}", "") }
+    for step in ["ready", "jobs/1/done", "bench", "jobs/2/undone"] {
+      _ = cobbler().post("{slip.path()}/{step}", "")
+    }
 
     _ = slip.propose("right", "4")
     _ = signed_in("bo").post("{slip.path()}/jobs/3/answer", `{"answer":"yes"}`)
