@@ -18,6 +18,8 @@ data Slip is Json { id: Text, claim_code: Text }
 data Bill is Json { total: Money }
 data Change { kind: Text }
 data Record is Json { changes: List<Change> }
+data Job { done: Bool }
+data Progress is Json { place: Text, jobs: List<Job> }
 data Listed is Json { id: Text }
 data Page is Json { tickets: List<Listed>, next: Text? }
 
@@ -51,6 +53,27 @@ fn longest_text() -> Text { "\u{1}".repeat(500) }
 fn largest_drop_off() -> DropOff {
   repairs = List.filled(100, Quote { shoes: "pair", work: longest_text(), price: 1_000_000 })
   DropOff { customer: longest_text(), description: longest_text(), shoes: "pair", repairs }
+}
+
+// Takes a ticket of 100 jobs from the shelf to ready.
+fn do_every_job(cobbler: web.Client, id: Str) {
+  _ = cobbler.request("/tickets/{id}/bench", web.Request { method: "POST" })
+  for number in 1..=100 {
+    _ = cobbler.request("/tickets/{id}/jobs/{number}/done", web.Request { method: "POST" })
+  }
+
+  _ = cobbler.request("/tickets/{id}/ready", web.Request { method: "POST" })
+}
+
+// Takes back all 100 marks at the same moment.
+fn take_back_every_mark(cobbler: web.Client, id: Str) {
+  _ = tasks.map_index(100, index => {
+    cobbler.request("/tickets/{id}/jobs/{index + 1}/undone", web.Request { method: "POST" })
+  })
+
+  progress = cobbler.get_json<Progress>("/tickets/{id}")
+  if progress.jobs.any(job => job.done) { panic("a mark stayed") }
+  if progress.place != "shelf" { panic("the shoes' place is {progress.place}") }
 }
 
 // Returns none if the code has been used.
@@ -150,18 +173,16 @@ fn main() {
   var server = start()
 
   slip = clerk.post_json<Slip>("/tickets", json.encode(largest_drop_off()))
-  _ = cobbler.request("/tickets/{slip.id}/bench", web.Request { method: "POST" })
-  for number in 1..=100 {
-    _ = cobbler.request("/tickets/{slip.id}/jobs/{number}/done", web.Request { method: "POST" })
-  }
-
-  _ = cobbler.request("/tickets/{slip.id}/ready", web.Request { method: "POST" })
+  do_every_job(cobbler, slip.id)
 
   var code = copy slip.claim_code
   for _ in 0..100 {
     check = json.object().put("identity_check", longest_text()).finish()
     code = clerk.post_json<Slip>("/tickets/{slip.id}/claim-code", check).claim_code
   }
+
+  take_back_every_mark(cobbler, slip.id)
+  do_every_job(cobbler, slip.id)
 
   bills = tasks.map_index(32, _ => pick_up(clerk, code)).filter_map(bill => bill)
   if bills != [Bill { total: 100_000_000 }] { panic("the code worked {bills.size} times") }
