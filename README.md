@@ -55,6 +55,7 @@ One ticket, from drop-off to pickup:
 | `POST /tickets/:id/shelf` | cobbler | | The ticket, put down from the bench |
 | `POST /tickets/:id/extras` | cobbler | `shoes`, `work`, `price` | The ticket |
 | `POST /tickets/:id/jobs/:number/done` | cobbler | | The ticket |
+| `POST /tickets/:id/jobs/:number/undone` | cobbler | | The ticket, with that job's done mark taken back |
 | `POST /tickets/:id/ready` | cobbler | | The ticket |
 | `GET /tickets/:id` | all staff | | The ticket |
 | `GET /tickets/:id/bill` | all staff | | The bill so far, or the final one |
@@ -67,6 +68,8 @@ One ticket, from drop-off to pickup:
 - Repairs and extras are the ticket's `jobs`, numbered from 1. A job's `consent` is `agreed` or
   `dropped` for a repair, and `unanswered`, `approved` or `declined` for an extra.
 - A price can be corrected to anything from 0 to the job's first price, 100 times for each ticket.
+- A done mark can be taken back until the ticket is closed, wherever the shoes are. Ready shoes then
+  go back to the shelf. For a job that isn't marked done, the request changes nothing.
 - Shoes are returned only from the shelf, so a cobbler puts them down first. A return drops their
   unfinished repairs, and declines their unfinished approved extras.
 - A ticket's `changes` are its record, oldest first. Each has a `stamp` and a `kind`:
@@ -107,8 +110,11 @@ on `Ticket`):
 - Shoes are never ready, collected or returned while an agreed repair or an approved extra isn't
   marked done. They become ready only from the bench, are collected only when ready, and are returned
   only from the shelf. A pair can't be split, because a ticket has only one place.
-- Ready shoes go back to the shelf only with a first yes to an extra, or an added repair.
-- A job is marked done only at the bench, and only if the customer asked for it. It then stays done.
+- Ready shoes go back to the shelf only with a first yes to an extra, an added repair, or a mark
+  that's taken back.
+- A job is marked done only at the bench, and only if the customer asked for it.
+- A change that takes back a done mark does nothing else to that ticket, except to send ready shoes
+  to the shelf. Every other mark, answer and price stays as it was, and so do the records.
 - No job is removed, and its shoes, work and first price never change. It never costs more than that
   first price.
 - A job that's added later starts as an agreed repair or an unanswered extra. A dropped one stays
@@ -123,10 +129,10 @@ on `Ticket`):
 - No text is added in which a working code is found. Finding the codes in a text is only tested.
 
 **Proved of each action** (src/ticket.stet, src/pickup.stet, src/bill.stet and src/replies.stet):
-- Opening, moving shoes, finishing a job, proposing, answering, adding or dropping a repair,
-  correcting a price and replacing a code each accept exactly the requests that the rules allow, and
-  change just what was asked for. Saving a change refuses only a text in which a working code is
-  found.
+- Opening, moving shoes, finishing a job, taking back its mark, proposing, answering, adding or
+  dropping a repair, correcting a price and replacing a code each accept exactly the requests that
+  the rules allow, and change just what was asked for. Saving a change refuses only a text in which a
+  working code is found.
 - A pickup closes only a ready ticket whose hash is that of the code that was entered, and changes
   nothing else. It accepts such a code, refuses a used one, and refuses all unknown ones alike.
 - A return treats codes in the same way, for shoes on the shelf, but also refuses a reason in which a
@@ -152,13 +158,15 @@ The proofs trust the library's store, and are about calls that neither panic nor
 
 **Checked on every write, and not proved:**
 - Only counter staff open a ticket, record an answer, change a bill or a code, or release shoes.
-  Only cobblers propose an extra, mark a job done, or move shoes to or from the bench.
+  Only cobblers propose an extra, mark a job done, take back a mark, or move shoes to or from the
+  bench.
 - No two tickets have the same code.
 
 **Only tested:**
 - Checking tokens, and which role may call each route.
 - That a pickup and a return are the only ways to close a ticket. The store's rules can't see whether
   a code was entered.
+- That `undone` is the only route that takes back a mark. The store's rules can't see the route.
 - Making, reading and hashing codes; lists and searches; and the numbers in the limits.
 - That the codes found in a text are just those that a pickup would read there, and that other
   refusals come before `code_in_text`.
@@ -166,5 +174,6 @@ The proofs trust the library's store, and are about calls that neither panic nor
   one that's typed at a pickup or a return or refused in a text never reaches the disk or the log.
 - Races: two clerks with one code, by either route; a pickup against a late yes, an added repair or a
   replacement; a return against a move to the bench; a drop against finishing that job; two
-  corrections; and a text that holds a code against that code's replacement.
+  corrections; taking back a mark against a return, a pickup or a move to ready; and a text that
+  holds a code against that code's replacement.
 - That a slip stays good and a code works just once when the server crashes or the disk fails.
