@@ -126,31 +126,37 @@ on `Ticket`):
 - A code changes only along with a new entry in `code_replacements`, and no entry is removed or
   edited.
 - Each new stamp has the name of whoever made the change, and its time.
-- No text is added in which a working code is found. Finding the codes in a text is only tested.
+- A ticket gets no new text in which a working code is found. Finding the codes in a text is only
+  tested.
 
 **Proved of each action** (src/ticket.stet, src/pickup.stet, src/bill.stet and src/replies.stet):
-- Opening, moving shoes, finishing a job, taking back its mark, proposing, answering, adding or
-  dropping a repair, correcting a price and replacing a code each accept exactly the requests that
-  the rules allow, and change just what was asked for. Saving a change refuses only a text in which a
-  working code is found.
-- A pickup closes only a ready ticket whose hash is that of the code that was entered, and changes
-  nothing else. It accepts such a code, refuses a used one, and refuses all unknown ones alike.
+- Each of these is accepted exactly when NOTES.md's rules allow it, and changes just what was asked
+  for: opening a ticket, moving shoes, marking a job done or taking that back, proposing or answering
+  an extra, adding or dropping a repair, correcting a price, and replacing a code.
+- An accepted change to an existing ticket is saved as it was made, unless a working code is found in
+  one of its texts.
+- The current code of ready shoes is accepted at a pickup, which closes their ticket and changes
+  nothing else. Every other code is refused, including a used one, and all unknown codes get the same
+  refusal.
 - A return treats codes in the same way, for shoes on the shelf, but also refuses a reason in which a
   working code is found. It closes the ticket, calls off just the unfinished work, and adds one
-  entry.
+  entry to `changes`.
 - A bill lists exactly the agreed repairs and the approved extras at their current prices, and its
   total is their sum. At a pickup or a return those are exactly the jobs that are marked done.
-- A ticket's reply has its drop-off details, place, jobs, current prices, stamps and both records as
-  they're stored.
+- A ticket's reply has its drop-off details, place, jobs, current prices, stamps, `changes` and
+  `code_replacements` as they're stored.
 
-These stop short of the handlers. That each one calls the right action with what it was sent, and
-sends the right JSON back, is only tested.
+The code around these actions is only tested: that a route calls the right action with what it was
+sent, saves a new ticket as it was entered, reads the ticket that was asked for, and sends back the
+right JSON or error.
 
-**Proved of the secret** (src/privacy.stet): changing a ticket's stored code makes no difference to
-any ticket, bill or refusal that comes of opening, reading or changing one ticket, unless one of those
-two codes is entered at a pickup or a return, or found in one of the request's texts. The proof has
-its own list of what each route calls, so a new route isn't covered until it's added. It leaves out
-`GET /tickets`, timing, and anything that a handler adds to a reply, such as a header.
+**Proved of claim codes** (src/privacy.stet): when staff open, read or change one ticket, the ticket,
+bill or refusal that they get tells nothing about any code's stored hash, unless they sent that code
+at a pickup, at a return or in a text. This doesn't cover:
+- A code that's written in a stored text, as a disguised one can be. All staff can read that.
+- `GET /tickets`, timing, headers, and the new `claim_code` on a slip.
+- A route that does more than the proof says. The proof has its own copy of what each route calls,
+  which is kept up by hand.
 
 **Proved of the routes:** all but `GET /healthz` need a signed-in caller.
 
@@ -159,14 +165,13 @@ The proofs trust the library's store, and are about calls that neither panic nor
 **Checked on every write, and not proved:**
 - Only counter staff open a ticket, record an answer, change a bill or a code, or release shoes.
   Only cobblers propose an extra, mark a job done, take back a mark, or move shoes to or from the
-  bench.
+  bench. A cobbler's marks still decide which jobs a return bills.
 - No two tickets have the same code.
 
 **Only tested:**
 - Checking tokens, and which role may call each route.
-- That a pickup and a return are the only ways to close a ticket. The store's rules can't see whether
-  a code was entered.
-- That `undone` is the only route that takes back a mark. The store's rules can't see the route.
+- That no route but a pickup or a return closes a ticket, and that none but `undone` takes back a
+  mark.
 - Making, reading and hashing codes; lists and searches; and the numbers in the limits.
 - That the codes found in a text are just those that a pickup would read there, and that other
   refusals come before `code_in_text`.
