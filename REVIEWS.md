@@ -22,7 +22,7 @@ could hurt someone.
 1. **Should a code that's nearly exact be refused in a text too?** With en dashes, no-break spaces or
    dots between its groups, a working code was accepted as another ticket's `identity_check`, which all
    staff can read. Pasting could do that by accident. Eleven of its twelve symbols were accepted too,
-   and trying the 32 endings at `/pickups` released the shoes, with no slowdown for the wrong guesses.
+   and trying the 32 endings at `/pickups` released the shoes.
 2. **Should a mark that's taken back be on record?** On ready shoes with a bill of 84.50, a cobbler took
    back the mark on the soles, and a return then billed 24.50. The ticket doesn't show that the soles
    were ever marked. The log names the cobbler and the ticket, but not the job.
