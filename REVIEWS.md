@@ -41,3 +41,52 @@ could hurt someone.
      `DATA_THERE=1`. Cut in half, it had 8 of its 20 tickets. After a clean stop, it was refused.
    - When the folder was swapped for a copy under a running server, a pickup in the next instant still
      got 200, before writes began to get 503. After a restart, that ticket was open again.
+
+## 2027-01-06, at 92e24f4: one minor bug
+I read the code, and tried the built server where the review above hadn't:
+- **Staff lists:** 28 odd or broken values of `COUNTER_TOKENS`, one name in both roles, and a token that's
+  changed between a pickup and its retry.
+- **Long histories:** 66,000 random requests on 1,000 tickets, with late retries among them. All agreed
+  with a model of my own, and so did the lists, before and after a kill and a clean stop. Paging through
+  the shelf while emptying it skipped nothing.
+- **Keys:** empty, odd and very long ones, and one key for two clerks, roles, routes or codes.
+- **Broken calls:** 200 pickups whose caller hung up, half of them in mid-body, and SIGTERM during 2,000
+  more. Each retry got its bill, no code worked twice, and the log had as many changes as were made.
+- **No room:** memory filled with 269,000 tickets, or with 800 large ones, and a data file that couldn't
+  grow. After a kill in the last two, every ticket was there, and a refused pickup's code still worked.
+- **The rest:** 16 tickets at every limit at once, other HTTP methods, and 31 names in various scripts.
+
+### Bug: once memory is half full, a retried pickup or return doesn't get a long bill again
+- **Input:** start with `STET_MEMORY=64M`, and open 600 tickets, each with 100 repairs whose `work` is 500
+  bytes. Open one more with four such repairs at 1.00 each, and make it ready. As one clerk, send its code
+  to `POST /pickups` twice, with `Idempotency-Key: k1` both times.
+- **Right answer:** 200 and the bill for 4.00, both times, as in an empty shop. README.md and NOTES.md
+  both say that such a retry gets its bill again, and neither makes an exception.
+- **What it did:** the first got the bill, of 2,267 bytes. The retry got 409 `already_done`, with neither
+  the bill nor the ticket's id, and still did after a restart with 1G. With 180,000 ordinary tickets in
+  128M, a return did the same. A bill of 207 bytes was always sent again.
+- **Harm:** it's small, and few shops would meet it. Nothing is lost, and the code stays used. A clerk who
+  missed the first reply has to find the ticket by name, and ask for `GET /tickets/:id/bill`.
+
+### For the owner to decide
+I saw each of these, and none clearly breaks a written rule. The seven questions above are still open.
+
+8. **Should shoes be able to leave when the server has no room?** With memory full, a pickup with an
+   `Idempotency-Key`, as README.md advises, got 507, though one without a key worked. A pickup got 507 when
+   the data file couldn't grow, too. `GET /healthz` said 200 both times, and README.md doesn't mention
+   `STET_MEMORY`.
+9. **Should `done` refuse a body?** For a job on a pair, `{"shoes": "left"}` was ignored, the whole job was
+   marked done, and the pair could go to ready. `{"done": false}` marked a job done too. Routes that take
+   a body refuse a field that they don't know.
+10. **Should a clerk be told that another has just replaced the same code?** In each of 100 races, both
+    clerks got 201 and a slip, but one slip's code already got `unknown_code`. The customer might be
+    handed that one.
+11. **Should withdrawing a mistaken yes make the shoes ready again?** A yes and then a no left finished
+    shoes on the shelf, and their pickup got 409 `not_ready`. Without a cobbler, the clerk can only
+    release them as a return, which did bill the right 84.50.
+12. **Should brackets, quotes and other scripts' punctuation separate a name's words?** This adds to
+    question 5. "Pat Lee (Jr)" isn't found by "Pat Lee Jr", nor `Robert "Bob" Zed` by "Bob Zed", nor
+    "ジョン・スミス" by "ジョン スミス". The Arabic comma doesn't count as a comma, though the Chinese one does.
+13. **Should a very short token stop the server from starting?** With a staff entry written backwards, as
+    `TOKEN:anna`, it only logged a warning. The token "anna" then opened a ticket, whose stamp showed
+    the real token as the clerk's name.
