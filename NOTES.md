@@ -1,8 +1,7 @@
 # Notes
 
 ## Open questions about the spec
-- Where should ready shoes go when a done mark is taken back? The request for that route doesn't say,
-  and by rule 1 they can't stay ready. They go to the shelf, as they do for any other new work.
+None.
 
 ## Rules that must always hold
 1. My two shoes are always in the same place, and neither is ready until the work on both is done.
