@@ -1,0 +1,64 @@
+// No route ignores a part of a request. These tests find each route by themselves.
+import server/scenarios { Call, served_routes }
+import ./shop { boots, clerk, cobbler, open, quote, refusal, with_shop }
+
+with scenarios
+
+// Opens a ticket, and returns a request about it that this route would accept.
+fn good_call(method: Str, pattern: Str) -> Call {
+  slip = open(boots())
+  _ = slip.propose("left", "4")
+  path =
+    pattern.replace(":id", slip.id).replace(":number/answer", "3/answer").replace(":number", "1")
+  if method == "GET" { return clerk().new_request(method, path, "") }
+
+  action = pattern.cut_last('/').1 else panic("a path has a slash")
+  steps: List<Text> = match action {
+    "shelf" | "done" => ["bench"]
+    "undone" | "ready" => ["bench", "jobs/1/done", "jobs/2/done"]
+    "pickups" => ["bench", "jobs/1/done", "jobs/2/done", "ready"]
+    else => []
+  }
+
+  for step in steps { _ = cobbler().post("{slip.path()}/{step}", "") }
+
+  body: Text = match action {
+    "tickets" => boots()
+    "repairs" | "extras" => quote("left", "dye", "4")
+    "answer" => `{"answer":"yes"}`
+    "drop" => `{"reason":"too dear"}`
+    "price" => `{"price":1,"reason":"a slip"}`
+    "claim-code" => `{"identity_check":"passport"}`
+    "pickups" => `{"code":"` + slip.code + `"}`
+    "returns" => `{"code":"` + slip.code + `","reason":"moving away"}`
+    else => ""
+  }
+
+  client = if body.is_empty() or action == "extras" { cobbler() } else { clerk() }
+  client.new_request(method, path, body)
+}
+
+fn all_tickets() -> Text { clerk().get("/tickets").body }
+
+test "every route that writes refuses a body that it doesn't take, and changes nothing" {
+  with_shop(() => {
+    for (method, pattern) in served_routes() {
+      if method == "GET" { continue }
+      good = good_call(method, pattern)
+      before = all_tickets()
+      for field in [`"done":false`, `"note":null`, `"":{}`] {
+        body = "\{" + field + if good.body.is_empty() { "}" } else { ",{good.body[1..]}" }
+        expect refusal(Call { ..good, body }.send()) == "400 unknown_name"
+      }
+
+      for body in ["nonsense", "shoes=left", " ", "null", "false", "0", `""`, "[]", `{`, `{}{}`] {
+        expect Call { ..good, body }.send().status() == 400
+        expect Call { ..good, body, body_type: :form }.send().status() == 400
+      }
+
+      expect all_tickets() == before
+      expect good.send().status() is 200 | 201
+      expect all_tickets() != before
+    }
+  })
+}
