@@ -25,6 +25,7 @@ None.
     No entry is ever edited or removed.
 11. A done job stays done unless a cobbler takes back its mark. That changes none of my other jobs,
     none of my answers and none of my prices.
+12. A request with a field that its route doesn't take changes nothing.
 
 ## Other rules
 - A cobbler marks each job done, and can only do so while the shoes are on the bench.

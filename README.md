@@ -86,6 +86,9 @@ One ticket, from drop-off to pickup:
   tickets has fewer, so follow `next`.
 - `customer` finds the names that have each of its words, in any order, so "lee pat" finds
   "Pat  Lee", and "Le" doesn't. Case, accents and apostrophes are ignored.
+- `bench`, `shelf`, `ready`, `done` and `undone` take no body, an empty one or `{}`. Any other gets
+  400.
+- A JSON field that a route doesn't take gets 400 `unknown_name`.
 - A refusal looks like `{"error": "not_ready", "message": "The shoes aren't ready yet."}`.
 - A claim code is shown once, and only its hash is stored. If it's lost, find the ticket by
   `customer` and replace the code.

@@ -1,6 +1,7 @@
 // The routes for cobblers.
 import server/http { Request, Response }
 import server/verbs { Verbs }
+import ./inputs { NoBody }
 import ./replies { change_ticket }
 import ./staff { Cobbler }
 import ./state { database }
@@ -15,31 +16,31 @@ pub fn add_routes(edit router: http.Router<Text>) {
   router.write("POST /tickets/:id/extras", propose_extra)
 }
 
-fn move_to_bench(cobbler: Cobbler, request: Request, id: Str) -> Response {
+fn move_to_bench(cobbler: Cobbler, request: Request, id: Str, _: NoBody) -> Response {
   database.write(request, cobbler.caller, (state, _) => {
     change_ticket(edit state, id, ticket => ticket.move_to_bench())
   })
 }
 
-fn move_to_shelf(cobbler: Cobbler, request: Request, id: Str) -> Response {
+fn move_to_shelf(cobbler: Cobbler, request: Request, id: Str, _: NoBody) -> Response {
   database.write(request, cobbler.caller, (state, _) => {
     change_ticket(edit state, id, ticket => ticket.move_to_shelf())
   })
 }
 
-fn finish_job(cobbler: Cobbler, request: Request, id: Str, number: Int) -> Response {
+fn finish_job(cobbler: Cobbler, request: Request, id: Str, number: Int, _: NoBody) -> Response {
   database.write(request, cobbler.caller, (state, _) => {
     change_ticket(edit state, id, ticket => ticket.finish_job(number))
   })
 }
 
-fn take_back_mark(cobbler: Cobbler, request: Request, id: Str, number: Int) -> Response {
+fn take_back_mark(cobbler: Cobbler, request: Request, id: Str, number: Int, _: NoBody) -> Response {
   database.write(request, cobbler.caller, (state, _) => {
     change_ticket(edit state, id, ticket => ticket.take_back_mark(number))
   })
 }
 
-fn move_to_ready(cobbler: Cobbler, request: Request, id: Str) -> Response {
+fn move_to_ready(cobbler: Cobbler, request: Request, id: Str, _: NoBody) -> Response {
   database.write(request, cobbler.caller, (state, _) => {
     change_ticket(edit state, id, ticket => ticket.move_to_ready())
   })
