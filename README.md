@@ -11,7 +11,7 @@ releases shoes against a one-time claim code.
 
 | Setting | Meaning |
 |-|-|
-| `COUNTER_TOKENS`, `COBBLER_TOKENS` | The staff, as `name:token,name:token`. Both are required. Restart to add or remove someone. A person who does both jobs needs two tokens |
+| `COUNTER_TOKENS`, `COBBLER_TOKENS` | The staff, as `name:token,name:token`. Both are required. Each token needs at least 16 bytes, or the service exits before it touches the data. Restart to add or remove someone. A person who does both jobs needs two tokens |
 | `DATA` | The folder for the tickets, `data` by default |
 | `DATA_THERE` | Set it to 1 after the first ticket. Otherwise a wrong `DATA` starts an empty shop, with only a warning in the log |
 | `HOST`, `PORT` | Where it listens, 127.0.0.1:8080 by default |

@@ -1,5 +1,7 @@
 // Who works here. Each person signs in with a token that the shop's owner has given them.
 import error
+import json
+import settings
 import server/auth
 import server/config
 import server/http { SignedIn }
@@ -9,16 +11,36 @@ import server/verbs
 pub const counter_role = 1
 pub const cobbler_role = 2
 
+const min_token_size = 16
+
 pub type Roster { counter: config.Tokens, cobblers: config.Tokens }
 
 pub fn Roster.from_settings() -> Roster {
-  counter = config.tokens_from_env("COUNTER_TOKENS")
-  cobblers = config.tokens_from_env("COBBLER_TOKENS")
+  counter = read_staff_list("COUNTER_TOKENS")
+  cobblers = read_staff_list("COBBLER_TOKENS")
   if counter.overlaps(cobblers) {
     fail config.invalid("COBBLER_TOKENS", "it shares a token with COUNTER_TOKENS")
   }
 
   Roster { counter, cobblers }
+}
+
+// The library only warns of a short token, and keeps just the hashes. So once it has accepted the
+// list, this reads it again to measure them.
+fn read_staff_list(setting: Literal) -> config.Tokens {
+  tokens = config.tokens_from_env(setting)
+  written = settings.secret(setting) else panic("the library has just read this setting")
+  if tokens_in(written.expose()).any(token => token.size < min_token_size) {
+    fail config.invalid(setting, "each token needs at least {min_token_size} bytes")
+  }
+
+  tokens
+}
+
+// A valid list is a JSON object from tokens to names, or else `name:token,name:token`.
+fn tokens_in(list: Str) -> List<Text> {
+  if json.try_decode<Map<Text, Text>>(list) is some(names) { return names.keys() }
+  list.split(',').map(entry => entry.cut(':').1 else panic("a valid entry has a token"))
 }
 
 pub fn Roster.sign_in(self, request: http.SignInRequest) -> auth.SignIn<Text> {

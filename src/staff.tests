@@ -1,3 +1,5 @@
+import json
+import shlex
 import server/scenarios { anonymous, main_host, start, start_command }
 import ./main
 
@@ -5,9 +7,9 @@ with scenarios
 
 // Starts the service with these settings, which it has to refuse, and returns what it printed.
 fn refused_start(settings: Str) -> Text {
-  service = start_command("PORT=8090 DATA=data {settings}")
+  service = start_command("PORT=8090 DATA=shop {settings}")
   expect service.wait_for_exit(5s) == 2
-  expect main_host().edit_disk(disk => disk.files.is_empty() and not disk.folders.has("data"))
+  expect main_host().edit_disk(disk => disk.files.is_empty() and not disk.is_folder("shop"))
   service.stdout() + service.stderr()
 }
 
@@ -32,5 +34,67 @@ test "a second cobbler's token needs 16 bytes" {
 
     start([clerks, "{cobblers}f"])
     expect signs_in("0123456789abcdef")
+  })
+}
+
+table Length | bytes: Int {
+  tiny       | 6
+  just_short | 15
+  just_long  | 16
+  usual      | 32
+  long       | 64
+}
+
+// A colon in a token mustn't end it, and an accent takes two bytes.
+table Opening | text: Str {
+  plain       | "zz"
+  colon       | "z:"
+  accent      | "é"
+}
+
+data Entry { name: Length, token: Length, opening: Opening }
+type Form = pairs | object | escaped_object
+data StaffList { entries: List<Entry>, form: Form } where 1 <= entries.size <= 3
+
+// Each entry's name and token. `tag` is a letter that keeps them apart from the other list's.
+fn StaffList.people(self, tag: Str) -> List<(Text, Text)> {
+  List.filled_by(@entries.size, index => {
+    Entry { name, token, opening } = @entries[index]
+    (
+      "n{tag}{index}".pad_end(name.bytes, 'y'),
+      opening.text + "{tag}{index}".pad_end(token.bytes - opening.text.size, 'x'),
+    )
+  })
+}
+
+fn StaffList.written(self, tag: Str) -> Text {
+  people = @people(tag)
+  object = json.encode(Map.of(people, ((name, token)) => (token, name)))
+  match @form {
+    :pairs => people.map(((name, token)) => "{name}:{token}").join(",")
+    :object => object
+    :escaped_object => " " + object.replace("x", `\u0078`)
+  }
+}
+
+fn StaffList.has_short_token(self) -> Bool { @entries.any(entry => entry.token.bytes < 16) }
+
+test "the service starts only if every token has 16 bytes, however the lists are written" (
+  clerks: StaffList,
+  cobblers: StaffList,
+) {
+  scenarios.run(main.main, autostart: false, () => {
+    counter_setting = "COUNTER_TOKENS={clerks.written("a")}"
+    cobbler_setting = "COBBLER_TOKENS={cobblers.written("b")}"
+    people = clerks.people("a") + cobblers.people("b")
+    if clerks.has_short_token() or cobblers.has_short_token() {
+      printed = refused_start(shlex.join([counter_setting, cobbler_setting]))
+      at_fault = if clerks.has_short_token() { "COUNTER_TOKENS" } else { "COBBLER_TOKENS" }
+      expect printed.contains(at_fault)
+      expect not people.any(((name, token)) => printed.contains(name) or printed.contains(token))
+    } else {
+      start([counter_setting, cobbler_setting])
+      for (_, token) in people { expect signs_in(token) }
+    }
   })
 }
