@@ -120,6 +120,30 @@ test "a name is found by its whole words in any order, before and after a restar
   })
 }
 
+test "a name is found past its punctuation, its lone accents and its invisible characters" {
+  cases: List<(Text, List<Text>)> = [
+    (`Robert "Bob" Zed`, ["Bob Zed", `"Bob"`]),
+    ("Zic Lee/Roe", ["Zic Lee", "roe", "Lee/Roe"]),
+    ("Pat Lee (Jr)", ["Pat Lee Jr"]),
+    ("Sean O´Hara", ["Sean O'Hara", "sean ohara", "Sean O´Hara"]),
+    ("Ida O'Dea", ["ida o´dea"]),
+    ("Ann\u{200b}ika Day", ["annika day"]),
+    ("ジョン・スミス", ["ジョン スミス"]),
+  ]
+
+  with_shop(() => {
+    for (name, _) in cases { _ = open_for(name) }
+    for _ in 0..2 {
+      for (name, searches) in cases {
+        for typed in searches { expect listed(search_for(typed)) == [name] }
+      }
+
+      for typed in ["Rob", "LeeRoe"] { expect listed(search_for(typed)).is_empty() }
+      start([])
+    }
+  })
+}
+
 test "a search by a word is paged, and narrowed by place" {
   with_shop(() => {
     slips = six_names.map(name => open_for(name))
