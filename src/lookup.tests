@@ -171,6 +171,7 @@ table Word | plain: Str | fancy: Str {
   lee      | "lee"      | "LÉE"
   ashlee   | "Ashlee"   | "ash'lee"
   oneil    | "oneil"    | "O’Neil"
+  ohara    | "O`Hara"   | "o´ha\u{200b}ra"
   nikos    | "ΝΙΚΟΣ"    | "‘Νίκος’"
 }
 
@@ -182,6 +183,9 @@ table Separator | text: Str {
   hard_hyphen   | "\u{2011}"
   comma         | ","
   period        | "."
+  slash         | "/"
+  brackets      | ")("
+  middle_dot    | "・"
   several       | " ,  ' -"
 }
 
