@@ -20,7 +20,9 @@ None.
    it to someone who didn't send it.
 8. My ticket keeps what was noted at drop-off, and my code never changes without a record of who
    changed it.
-9. A search for my whole name finds my ticket, in any case, and with or without its accents.
+9. A search for my whole name finds my ticket, in any case, and with or without its accents. A
+   search with a letter or digit that found it in an earlier version still does. What a search ignores,
+   such as ʼ or the Arabic tatweel, doesn't count as a letter.
 10. Every added or dropped repair, corrected price and return is on record, with who did it and when.
     No entry is ever edited or removed.
 11. A done job stays done unless a cobbler takes back its mark. That changes none of my other jobs,
@@ -60,8 +62,8 @@ None.
 - A ticket's code can be replaced 100 times. The ticket shows who did so, when, and what they checked.
 - A search by customer finds a ticket when each of its words is a whole word of the name, in any
   order. Case and accents are ignored.
-- White space, hyphens, commas and periods separate a name's words, and any dash counts as a hyphen.
-  Apostrophes, straight or curly, are left out.
+- The apostrophes that a search leaves out are the straight, curly and full-width ones, the prime, ʻ
+  and ʼ, and the lone acute and grave accents. A symbol, such as + or $, stays in its word.
 - A search with no words, such as "---", finds only names with no words. One that's all white space
   is refused, and an empty `customer=` filters nothing.
 - All staff see every ticket. Closed tickets are kept for good.

@@ -85,7 +85,9 @@ One ticket, from drop-off to pickup:
   has up to 500 bytes. A page has up to 200 tickets, and 50 by default. A page of very large
   tickets has fewer, so follow `next`.
 - `customer` finds the names that have each of its words, in any order, so "lee pat" finds
-  "Pat  Lee", and "Le" doesn't. Case, accents and apostrophes are ignored.
+  "Pat  Lee", and "Le" doesn't. White space and whatever Unicode classes as punctuation separate words.
+  Case, accents, apostrophes (including ´ and \`) and Unicode's format characters, such as the
+  zero-width space, are ignored. Names are shown as they were typed.
 - `bench`, `shelf`, `ready`, `done` and `undone` take no body, an empty one or `{}`. Any other gets
   400.
 - A JSON field that a route doesn't take gets 400 `unknown_name`.
