@@ -1,6 +1,8 @@
-// No route ignores a part of a request. These tests find each route by themselves.
-import server/scenarios { Call, served_routes }
-import ./shop { boots, clerk, cobbler, open, quote, refusal, with_shop }
+// No route ignores a part of a request.
+import server/scenarios { Call, anonymous, checkpoint, served_routes }
+import ./shop {
+  boots, clerk, cobbler, enter_code, expect_no_trace, open, quote, refusal, with_shop,
+}
 
 with scenarios
 
@@ -60,5 +62,39 @@ test "every route that writes refuses a body that it doesn't take, and changes n
       expect good.send().status() is 200 | 201
       expect all_tickets() != before
     }
+  })
+}
+
+test "a misspelt query lists nobody's tickets, and marks no job" {
+  with_shop(() => {
+    slip = open(boots())
+    _ = cobbler().post("{slip.path()}/bench", "")
+    for query in ["custmer=Zed", "place=bench&plase=ready"] {
+      expect refusal(clerk().get("/tickets?{query}")) == "400 unknown_name"
+    }
+
+    expect refusal(cobbler().post("{slip.path()}/jobs/1/done?shoes=left", "")) == "400 unknown_name"
+    expect clerk().get(slip.path()).json_at("jobs.0.done") == "false"
+
+    for query in ["place=bench&customer=&limit=1&from=", "from=nonsense", "%70lace=bench&", ""] {
+      expect clerk().get("/tickets?{query}").text_at("tickets.0.id") == slip.id
+    }
+
+    expect anonymous().get("/healthz?probe=1").status() == 200
+  })
+}
+
+test "a code that's sent as a query's name is refused, and isn't used up, stored or logged" {
+  with_shop(() => {
+    since = checkpoint()
+    slip = open(boots())
+    slip.repair([1, 2])
+    refused = clerk()
+      .with_header("idempotency-key", "k1")
+      .post("/pickups?{slip.code}=1", `{"code":"` + slip.code + `"}`)
+    expect refusal(refused) == "400 unknown_name" and refused.text_at("field") == slip.code
+    expect clerk().get(slip.path()).text_at("place") == "ready"
+    expect enter_code(clerk(), slip.code).json_at("total") == "84.50"
+    expect_no_trace(since, slip.code)
   })
 }
