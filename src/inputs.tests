@@ -65,6 +65,44 @@ test "every route that writes refuses a body that it doesn't take, and changes n
   })
 }
 
+test "every route but /healthz refuses a query name that it doesn't take, and changes nothing" {
+  with_shop(() => {
+    for (method, pattern) in served_routes() {
+      if pattern == "/healthz" { continue }
+      good = good_call(method, pattern)
+      before = all_tickets()
+      var queries: List<Text> = [
+        "shoes=left",
+        "shoes=",
+        "shoes",
+        "=left",
+        "&&id=1",
+        "limit=1&x=1",
+        "Place=shelf",
+        "place[]=shelf",
+        "place+=shelf",
+        "x=1;place=shelf",
+        "?place=shelf",
+        "%zz=1",
+        "%ff=1",
+        "%0a",
+        "x".repeat(2_000),
+      ]
+
+      if "{method} {pattern}" != "GET /tickets" {
+        queries += ["place=shelf", "customer=Dee", "from=", "limit=1"]
+      }
+
+      for query in queries {
+        expect refusal(Call { ..good, path: "{good.path}?{query}" }.send()) == "400 unknown_name"
+      }
+
+      expect all_tickets() == before
+      expect Call { ..good, path: "{good.path}?" }.send().status() is 200 | 201
+    }
+  })
+}
+
 test "a misspelt query lists nobody's tickets, and marks no job" {
   with_shop(() => {
     slip = open(boots())

@@ -60,6 +60,9 @@ test "each route lets in just those whom it's for" {
       ] {
         status = client.call(method, path, "").status()
         expect if is_allowed { status is 200 | 400 | 409 } else { status == refused_with }
+        if not is_allowed {
+          expect client.call(method, "{path}?x=1", `{"x":1}`).status() == refused_with
+        }
       }
     }
   })
