@@ -27,7 +27,7 @@ None.
     No entry is ever edited or removed.
 11. A done job stays done unless a cobbler takes back its mark. That changes none of my other jobs,
     none of my answers and none of my prices.
-12. A request with a field that its route doesn't take changes nothing.
+12. A request with a field or query name that its route doesn't take changes nothing.
 
 ## Other rules
 - A cobbler marks each job done, and can only do so while the shoes are on the bench.
@@ -56,8 +56,8 @@ None.
 - A code can be typed in any case, with or without dashes and spaces. O counts as 0, and I and L as 1.
 - A pickup or a return that the same clerk retries with the same `Idempotency-Key` gets its bill
   again.
-- The refusal for an unknown JSON field repeats its name, even if that's a code. It goes only to its
-  sender, so it doesn't break rule 7.
+- The refusal for an unknown JSON field or query name repeats it, even if it's a code. It goes only
+  to its sender, so it doesn't break rule 7.
 - The clerk decides how to identify a customer who has lost their code, and records it.
 - A ticket's code can be replaced 100 times. The ticket shows who did so, when, and what they checked.
 - A search by customer finds a ticket when each of its words is a whole word of the name, in any

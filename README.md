@@ -83,14 +83,15 @@ One ticket, from drop-off to pickup:
 
 - A ticket has 1 to 100 jobs, a price is 0 to 1,000,000 with at most two decimal places, and a text
   has up to 500 bytes. A page has up to 200 tickets, and 50 by default. A page of very large
-  tickets has fewer, so follow `next`.
+  tickets has fewer, so follow `next`. A `from` that isn't a cursor gives the first page.
 - `customer` finds the names that have each of its words, in any order, so "lee pat" finds
   "Pat  Lee", and "Le" doesn't. White space and whatever Unicode classes as punctuation separate words.
   Case, accents, apostrophes (including ´ and \`) and Unicode's format characters, such as the
   zero-width space, are ignored. Names are shown as they were typed.
 - `bench`, `shelf`, `ready`, `done` and `undone` take no body, an empty one or `{}`. Any other gets
   400.
-- A JSON field that a route doesn't take gets 400 `unknown_name`.
+- A JSON field or a query name that a route doesn't take gets 400 `unknown_name`, and changes nothing.
+  A 401 or a 403 comes first. Only `/healthz` ignores its query.
 - A refusal looks like `{"error": "not_ready", "message": "The shoes aren't ready yet."}`.
 - A claim code is shown once, and only its hash is stored. If it's lost, find the ticket by
   `customer` and replace the code.
@@ -101,7 +102,7 @@ One ticket, from drop-off to pickup:
   are accepted, and so are license numbers. A code that's disguised in some other way, as with dots
   between its groups, or split between two texts, isn't caught.
 - Texts that are already stored stay as they are. If one shows a working code, replace that code.
-- The refusal for an unknown JSON field repeats its name to the sender, even if that's a code.
+- The refusal for an unknown field or query name repeats it to the sender, even if it's a code.
 - To retry a write safely for up to a day, send an `Idempotency-Key` header. A retried pickup or
   return then gets its bill again. A retry of a request that made a code gets 409 `already_done`, so
   replace that code.

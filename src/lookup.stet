@@ -4,6 +4,7 @@ import server/http { Request, SignedIn }
 import server/store
 import server/verbs { Verbs }
 import ./bill { Bill }
+import ./inputs { NoQuery, check_query_names }
 import ./replies { TicketReply, bill_reply, ticket_reply }
 import ./state { State, customer_keys, database }
 import ./ticket { Place, Ticket, Words }
@@ -14,9 +15,11 @@ pub fn add_routes(edit router: http.Router<Text>) {
   router.read("GET /tickets/:id/bill", show_bill)
 }
 
-fn show(_: SignedIn<Text>, id: Str) -> TicketReply { ticket_reply(database.state(), id) }
+fn show(_: SignedIn<Text>, id: Str, _: NoQuery) -> TicketReply {
+  ticket_reply(database.state(), id)
+}
 
-fn show_bill(_: SignedIn<Text>, id: Str) -> Bill { bill_reply(database.state(), id) }
+fn show_bill(_: SignedIn<Text>, id: Str, _: NoQuery) -> Bill { bill_reply(database.state(), id) }
 
 type PageSize = Int where 1 <= it <= 200
 data Search is http.Query { place: Place?, customer: Words?, from: Text = "", limit: PageSize = 50 }
@@ -26,6 +29,7 @@ TicketPage is Json { writes_null = true }
 
 // Lists the oldest first, which is the order to work in.
 fn list(_: SignedIn<Text>, request: Request, search: Search) -> TicketPage {
+  check_query_names(request, ["place", "customer", "from", "limit"])
   database.read(request, state => {
     page = match (search.customer, search.place) {
       (some(name), _) => search.by_customer(state, name)

@@ -6,6 +6,7 @@ import server/auth
 import server/config
 import server/http { SignedIn }
 import server/verbs
+import ./inputs { NoQuery }
 
 // These aren't ranks: neither role may do the other's work.
 pub const counter_role = 1
@@ -51,14 +52,19 @@ pub fn Roster.sign_in(self, request: http.SignInRequest) -> auth.SignIn<Text> {
   auth.by_proof(auth.verify_token(request.bearer(), @cobblers), cobbler_role)
 }
 
+// No route for one role takes a query, so admitting its caller refuses any. It's read later than
+// the role, so that a 403 comes first.
+pub data Admission { query: http.Later<NoQuery> }
+
 // A handler that takes a Clerk runs only for counter staff.
 pub check Clerk { pub caller: SignedIn<Text> }
 
 pub Clerk is verbs.Caller<Text> {
   checks = ["counter"]
 
-  fn admit(take by: SignedIn<Text>, _given: (), edit _tx: verbs.NoDatabase) -> Clerk {
+  fn admit(take by: SignedIn<Text>, given: Admission, edit _tx: verbs.NoDatabase) -> Clerk {
     if by.role != counter_role { fail error.forbidden("Only counter staff may do that.") }
+    _ = given.query.read()
     Clerk { caller: by }
   }
 }
@@ -69,8 +75,9 @@ pub check Cobbler { pub caller: SignedIn<Text> }
 pub Cobbler is verbs.Caller<Text> {
   checks = ["cobbler"]
 
-  fn admit(take by: SignedIn<Text>, _given: (), edit _tx: verbs.NoDatabase) -> Cobbler {
+  fn admit(take by: SignedIn<Text>, given: Admission, edit _tx: verbs.NoDatabase) -> Cobbler {
     if by.role != cobbler_role { fail error.forbidden("Only cobblers may do that.") }
+    _ = given.query.read()
     Cobbler { caller: by }
   }
 }
