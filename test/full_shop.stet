@@ -3,6 +3,7 @@
 import exec
 import json { Json }
 import settings
+import tasks
 import web
 
 type Money = Decimal(2)
@@ -84,11 +85,31 @@ fn check_conflict(reply: web.Response, code: Str) {
   if reply.status != 409 or not reply.body.contains(code) { panic("the reply wasn't 409 {code}") }
 }
 
+// The last of these bills is the longest, since JSON takes six bytes for each byte of its work.
+fn retry_bills_of_every_length() {
+  for route in ["pickups", "returns"] {
+    for (repair_count, work) in [
+      (1, "!"),
+      (3, "!"),
+      (4, "!"),
+      (20, "!"),
+      (100, "!"),
+      (100, "\u{1}"),
+    ] {
+      release = prepare(route, repair_count, work)
+      bills = tasks.map_index(8, _ => release.billed(key: release.bill.ticket))
+      if bills.any(bill => bill != bills[0]) { panic("{route} sent two different bills") }
+    }
+  }
+}
+
 fn main() {
   var server = start()
   for _ in 0..600 {
     if post("ann", "/tickets", drop_off(100)).status != 201 { panic("the shop filled up early") }
   }
+
+  retry_bills_of_every_length()
 
   pickup = prepare("pickups", 4)
   bill = pickup.billed("k1")

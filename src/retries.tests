@@ -1,0 +1,71 @@
+// Who gets a bill again. test/full_shop.stet tries this when memory is short.
+import tasks
+import server/scenarios { Reply, TestClient, start, wait }
+import ./shop {
+  Slip, boots, clerk, cobbler, enter_code, give_back, open, refusal, signed_in, with_shop,
+}
+
+with scenarios
+
+type Way = pickup | giving_back
+
+// Shoes with 84.50 of finished work, which can leave in this way.
+fn Way.prepare(self) -> Slip {
+  slip = open(boots())
+  last_step = if self == :pickup { "ready" } else { "shelf" }
+  for step in ["bench", "jobs/1/done", "jobs/2/done", last_step] {
+    _ = cobbler().post("{slip.path()}/{step}", "")
+  }
+
+  slip
+}
+
+fn Way.send(self, slip: Slip, key: Str, by: TestClient = clerk()) -> Reply {
+  keyed = by.with_header("idempotency-key", key)
+  if self == :pickup { enter_code(keyed, slip.code) } else { give_back(keyed, slip.code) }
+}
+
+test "a retry gets the same bill, even if it overtakes the first try" {
+  way = each(Way.all)
+  with_shop(() => {
+    slip = way.prepare()
+    replies = simulate(only: [], () => tasks.map_index(3, _ => way.send(slip, "k1")))
+    bill = clerk().get("{slip.path()}/bill")
+    expect bill.json_at("total") == "84.50"
+    for reply in replies { expect reply.status() == 200 and reply.body == bill.body }
+    expect replies.count(reply => reply.contains("x-already-done")) == 2
+  })
+}
+
+test "a used code gets its bill only in the same clerk's retry of the same request, for a day" {
+  way = each(Way.all)
+  with_shop(() => {
+    (slip, other) = (way.prepare(), way.prepare())
+    expect way.send(slip, "k1").status() == 200 and way.send(other, "k2").status() == 200
+    expect clerk().with_header("idempotency-key", "k3").post("/tickets", boots()).status() == 201
+
+    expect refusal(way.send(slip, "new")) == "409 code_used"
+    expect refusal(way.send(slip, "k1", by: signed_in("bo"))) == "409 code_used"
+    for key in ["k2", "k3"] { expect refusal(way.send(slip, key)) == "409 key_reused" }
+    other_way: Way = if way == :pickup { :giving_back } else { :pickup }
+    expect refusal(other_way.send(slip, "k1")) == "409 key_reused"
+
+    wait(23h)
+    expect way.send(slip, "k1").text_at("ticket") == slip.id
+    wait(2h)
+    expect refusal(way.send(slip, "k1")) == "409 code_used"
+  })
+}
+
+test "a key that a clerk used as a cobbler doesn't pass for a retry" {
+  way = each(Way.all)
+  with_shop(() => {
+    slip = way.prepare()
+    expect way.send(slip, "k1").status() == 200
+    keyed = cobbler().with_header("idempotency-key", "k2")
+    expect keyed.post("{open(boots()).path()}/bench", "").status() == 200
+
+    start(["COUNTER_TOKENS=cy:clerk-0123456789abcdef"])
+    expect refusal(way.send(slip, "k2", by: signed_in("clerk"))) == "409 role_lowered"
+  })
+}
