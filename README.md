@@ -104,8 +104,9 @@ One ticket, from drop-off to pickup:
 - Texts that are already stored stay as they are. If one shows a working code, replace that code.
 - The refusal for an unknown field or query name repeats it to the sender, even if it's a code.
 - To retry a write safely for up to a day, send an `Idempotency-Key` header. A retried pickup or
-  return then gets its bill again. A retry of a request that made a code gets 409 `already_done`, so
-  replace that code.
+  return then gets its bill again, however long it is. A retry of a request that made a code gets 409
+  `already_done`, so replace that code. Any other retry gets the first reply, or 409 `already_done`
+  if that was over 2,000 bytes and memory was half full.
 - Use a new random key each time that a clerk enters something. If the key came from the claim code,
   a clerk who entered a used code would get its bill again, and not `code_used`.
 
@@ -149,6 +150,8 @@ on `Ticket`):
   entry to `changes`.
 - A bill lists exactly the agreed repairs and the approved extras at their current prices, and its
   total is their sum. At a pickup or a return those are exactly the jobs that are marked done.
+- Right after a pickup or a return, its code looks up the same bill for a retry. A code that hasn't
+  closed a ticket looks up none. Telling a retry from a new request is only tested.
 - A ticket's reply has its drop-off details, place, jobs, current prices, stamps, `changes` and
   `code_replacements` as they're stored.
 
@@ -175,7 +178,8 @@ The proofs trust the library's store, and are about calls that neither panic nor
 - No two tickets have the same code.
 
 **Only tested:**
-- Checking tokens, and which role may call each route.
+- Checking tokens, refusing short ones at the start, and which role may call each route.
+- That a request with a field or a query name that its route doesn't take changes nothing.
 - That no route but a pickup or a return closes a ticket, and that none but `undone` takes back a
   mark.
 - Making, reading and hashing codes; lists and searches; and the numbers in the limits.

@@ -5,6 +5,7 @@ import json { Json }
 import server/http { Created, Reply, Request, Response }
 import server/saved_state { Tx }
 import server/verbs { Verbs }
+import ./bill { Bill }
 import ./claim_code { ClaimCode }
 import ./pickup
 import ./replies { TicketReply, change_ticket, refused, save_change, save_new }
@@ -96,6 +97,21 @@ fn read_code(typed: Str) -> ClaimCode {
   error.check_field("code", ClaimCode.read(typed), "must be 12 letters and digits")
 }
 
+// The store wouldn't keep a long reply when memory is short. So it's told to keep no bill, and
+// every retry is answered in the same way, by `bill_for_retry`.
+fn hand_over_bill(edit tx: Tx, bill: Bill) -> Response {
+  tx.mark_response_secret()
+  http.json_of(200, bill)
+}
+
+// A write fails with `already_done` only if this clerk's same request has succeeded under this key.
+// That closed the ticket, so its bill can't have changed. Any other failure is passed on.
+fn bill_for_retry(code: ClaimCode, failure: error.Error) -> Response {
+  if failure.code != "already_done" { fail failure }
+  bill = pickup.final_bill(database.state(), code) else panic("the first try closed the ticket")
+  http.json_of(200, bill).as_repeat()
+}
+
 data Pickup is Json { code: Text }
 
 // The code is looked up and used in one change, and changes run one at a time. So of two clerks who
@@ -105,8 +121,10 @@ fn pick_up(clerk: Clerk, request: Request, body: Pickup) -> Response {
   database.write(request, clerk.caller, (state, tx) => {
     bill = pickup.release(edit state, code, stamp(tx)) catch refusal { fail refused(refusal) }
 
-    http.json_of(200, bill)
-  })
+    hand_over_bill(edit tx, bill)
+  }) catch failure {
+    bill_for_retry(code, failure)
+  }
 }
 
 data Return is Json { code: Text, reason: Words }
@@ -118,8 +136,10 @@ fn give_back(clerk: Clerk, request: Request, body: Return) -> Response {
       fail refused(refusal)
     }
 
-    http.json_of(200, bill)
-  })
+    hand_over_bill(edit tx, bill)
+  }) catch failure {
+    bill_for_retry(code, failure)
+  }
 }
 
 data LostCode is Json { identity_check: Words }

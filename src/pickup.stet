@@ -21,6 +21,9 @@ pub fn release(edit state: State, code: ClaimCode, stamp: Stamp) -> Bill {
     state.tickets.differs_only_at((old state).tickets, result.ticket)
   }
 
+  // A retry is sent this same bill.
+  claim if succeeds { final_bill(state, code) == result }
+
   // A code that has been used releases nothing.
   claim every id: Text {
     if (old state).tickets.row(id) is some(used)
@@ -68,6 +71,9 @@ pub fn give_back(edit state: State, code: ClaimCode, reason: Words, stamp: Stamp
     state.tickets.differs_only_at((old state).tickets, result.ticket)
   }
 
+  // A retry is sent this same bill.
+  claim if succeeds { final_bill(state, code) == result }
+
   // A code that has been used releases nothing.
   claim every id: Text {
     if (old state).tickets.row(id) is some(used)
@@ -103,4 +109,22 @@ pub fn give_back(edit state: State, code: ClaimCode, reason: Words, stamp: Stamp
   if state.has_working_code_in([reason]) { fail Refusal.code_in_text }
   state.tickets.put(id, ticket)
   Bill.of(id, ticket)
+}
+
+// The bill of the ticket that this code has closed, or none if it hasn't closed one.
+pub fn final_bill(state: State, code: ClaimCode) -> Bill? {
+  claim every id: Text {
+    if state.tickets.row(id) is some(ticket) and ticket.code_hash == code.hash() {
+      if ticket.place is :collected | :returned {
+        result == Bill.of(id, ticket)
+      } else {
+        result is none
+      }
+    }
+  }
+
+  claim if every id: Text { state.tickets.row(id)?.code_hash != code.hash() } { result is none }
+
+  (id, ticket) = try state.tickets.find(it => it.code, code.hash())
+  if ticket.place.is_closed() { Bill.of(id, ticket) } else { none }
 }

@@ -27,6 +27,7 @@ pub type Call =
   | replace_code(CodeHash, CodeReplacement)
   | pick_up(ClaimCode, Stamp)
   | give_back(ClaimCode, Words, Stamp)
+  | retry_release(ClaimCode)
 
 fn Call.texts(self) -> List<Text> {
   match self {
@@ -42,7 +43,7 @@ fn Call.texts(self) -> List<Text> {
 
 // Whether the caller sent the code that has this hash, at a pickup, at a return or in a text.
 fn Call.sends(self, hash: CodeHash) -> Bool {
-  if self is :pick_up(code, _) { return code.hash() == hash }
+  if self is :pick_up(code, _) | :retry_release(code) { return code.hash() == hash }
   if self is :give_back(code, _, _) and code.hash() == hash { return true }
   holds_code(@texts(), hash)
 }
@@ -84,6 +85,7 @@ fn reply_to(edit state: State, id: Str, call: Call) -> Outcome {
     :give_back(code, reason, stamp) => :bill(
       pickup.give_back(edit state, code, reason, stamp) catch refusal { fail refused(refusal) }
     )
+    :retry_release(code) => :bill(error.found(pickup.final_bill(state, code)))
   }
 }
 
@@ -124,6 +126,7 @@ pub fn code_changes_no_reply(
   prove if call is :add_repair(_, _) | :drop_repair(_, _, _) | :correct_price(_, _, _, _) { agree }
   prove if call is :pick_up(_, _) { agree }
   prove if call is :give_back(_, _, _) { agree }
+  prove if call is :retry_release(_) { agree }
 
   proof_only(not twin.differs_only_in_code(ticket) or identical(before, after))
 }

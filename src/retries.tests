@@ -1,6 +1,6 @@
 // Who gets a bill again. test/full_shop.stet tries this when memory is short.
 import tasks
-import server/scenarios { Reply, TestClient, start, wait }
+import server/scenarios { Reply, TestClient, set_disk_fault, start, wait }
 import ./shop {
   Slip, boots, clerk, cobbler, enter_code, give_back, open, refusal, signed_in, with_shop,
 }
@@ -34,6 +34,20 @@ test "a retry gets the same bill, even if it overtakes the first try" {
     expect bill.json_at("total") == "84.50"
     for reply in replies { expect reply.status() == 200 and reply.body == bill.body }
     expect replies.count(reply => reply.contains("x-already-done")) == 2
+  })
+}
+
+test "a retry that comes while the first try is being saved waits for its bill" {
+  way = each(Way.all)
+  with_shop(() => {
+    slip = way.prepare()
+    set_disk_fault(:slow(1s))
+    replies = tasks.map_index(8, index => {
+      wait(300ms * index)
+      way.send(slip, "k1")
+    })
+
+    for reply in replies { expect reply.json_at("total") == "84.50" }
   })
 }
 
