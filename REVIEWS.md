@@ -1,5 +1,8 @@
 # Reviews
 
+The bug below has been fixed, and so have questions 5, 9, 12 and 13. The owner has decided that the
+other questions need no change.
+
 ## 2027-01-06, at bb93d2e: no bug found
 I read the code, and tried the built server with:
 - **Odd input:** prices, job numbers, JSON, queries and cursors at and past their limits. Names in
