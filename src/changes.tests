@@ -30,12 +30,10 @@ test "an added repair is agreed at once, is on record, and sends ready shoes bac
 test "an added repair leaves shoes on the bench, holds them up, and takes no answer" {
   with_shop(() => {
     slip = open(boots())
-    for step in ["bench", "jobs/1/done", "jobs/2/done"] {
-      _ = cobbler().post("{slip.path()}/{step}", "")
-    }
+    slip.work_on(["bench", "jobs/1/done", "jobs/2/done"])
 
     expect slip.add_repair("pair", "3").text_at("place") == "bench"
-    expect refusal(cobbler().post("{slip.path()}/ready", "")) == "409 work_not_done"
+    expect refusal(slip.try_step("ready")) == "409 work_not_done"
     expect refusal(slip.answer(3, "no")) == "409 not_an_extra"
   })
 }
@@ -71,17 +69,17 @@ test "a dropped repair is on record once, isn't billed, and doesn't hold the sho
   with_shop(() => {
     slip = open(boots())
     path = slip.path()
-    for step in ["bench", "jobs/1/done"] { _ = cobbler().post("{path}/{step}", "") }
+    slip.work_on(["bench", "jobs/1/done"])
 
     expect refusal(slip.drop(1)) == "409 work_already_done"
     for _ in 0..2 { expect slip.drop(2).text_at("jobs.1.consent") == "dropped" }
     expect slip.changes() == [`{"kind":"dropped","stamp":"ann","job":2,"reason":"too dear"}`]
-    expect refusal(cobbler().post("{path}/jobs/2/done", "")) == "409 not_approved"
+    expect refusal(slip.try_step("jobs/2/done")) == "409 not_approved"
     for price in ["50.00", "60.00"] { expect refusal(slip.correct(2, price)) == "409 not_approved" }
     for answer in ["yes", "no"] { expect refusal(slip.answer(2, answer)) == "409 not_an_extra" }
     expect clerk().get(path).text_at("place") == "bench"
 
-    expect cobbler().post("{path}/ready", "").status() == 200
+    slip.work_on(["ready"])
     bill = enter_code(clerk(), slip.code)
     expect bill.int_at("lines.size") == 1 and bill.json_at("total") == "24.50"
     expect refusal(slip.drop(2)) == "409 ticket_closed"
@@ -106,9 +104,9 @@ test "when a drop races the cobbler who finishes that job, it's billed just if i
   with_shop(() => {
     slip = open(boots())
     path = slip.path()
-    _ = cobbler().post("{path}/bench", "")
+    slip.work_on(["bench"])
     (dropped, finished) = simulate(only: [], () => {
-      tasks.all(() => slip.drop(2), () => cobbler().post("{path}/jobs/2/done", ""))
+      tasks.all(() => slip.drop(2), () => slip.try_step("jobs/2/done"))
     })
 
     if dropped.status() == 200 {

@@ -197,10 +197,7 @@ test "no text keeps a code in any form that a pickup takes, wherever the shoes a
     (slip, other) = (open(brogues()), open(brogues()))
     typed = respell(slip.code, typings)
     for steps in ["", "bench", "jobs/1/done jobs/2/done ready"] {
-      for step in steps.words() {
-        expect cobbler().post("{slip.path()}/{step}", "").status() == 200
-      }
-
+      slip.work_on(steps.words().list())
       listed = clerk().get("/tickets").body
       for field in Field.all {
         for target in [slip, other] {

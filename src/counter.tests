@@ -1,6 +1,6 @@
 import server/scenarios { anonymous, checkpoint, count_writes_containing, power_loss, start }
 import ./shop {
-  brogues, clerk, cobbler, drop_off, enter_code, quote, refusal, signed_in, with_shop,
+  brogues, clerk, cobbler, drop_off, enter_code, quote, refusal, signed_in, with_key, with_shop,
 }
 
 with scenarios
@@ -66,7 +66,7 @@ test "a price is whole cents from 0 to a million, and a text has 1 to 500 bytes"
 test "a claim code is shown once, and never stored or logged" {
   with_shop(() => {
     since = checkpoint()
-    ann = clerk().with_header("idempotency-key", "first")
+    ann = with_key("first")
     opened = ann.post("/tickets", brogues())
     expect refusal(ann.post("/tickets", brogues())) == "409 already_done"
 
@@ -82,7 +82,7 @@ test "a claim code is shown once, and never stored or logged" {
 
 test "whatever fails, a slip that was handed over has its ticket, and a retry opens no second one" {
   with_shop(() => {
-    ann = clerk().with_header("idempotency-key", "drop-off")
+    ann = with_key("drop-off")
     first = simulate(() => ann.post("/tickets", brogues()))
     retry = ann.post("/tickets", brogues())
     power_loss()

@@ -8,15 +8,15 @@ test "an extra can't be done until it's approved, and then it has to be" {
   with_shop(() => {
     slip = open(brogues())
     path = slip.path()
-    for step in ["bench", "jobs/1/done", "jobs/2/done"] { _ = cobbler().post("{path}/{step}", "") }
+    slip.work_on(["bench", "jobs/1/done", "jobs/2/done"])
 
     expect slip.propose("right", "4").text_at("jobs.2.consent") == "unanswered"
-    expect refusal(cobbler().post("{path}/jobs/3/done", "")) == "409 not_approved"
+    expect refusal(slip.try_step("jobs/3/done")) == "409 not_approved"
 
     expect slip.answer(3, "yes").text_at("jobs.2.consent") == "approved"
-    expect refusal(cobbler().post("{path}/ready", "")) == "409 work_not_done"
-    expect cobbler().post("{path}/jobs/3/done", "").status() == 200
-    expect cobbler().post("{path}/ready", "").text_at("place") == "ready"
+    expect refusal(slip.try_step("ready")) == "409 work_not_done"
+    slip.work_on(["jobs/3/done"])
+    expect slip.try_step("ready").text_at("place") == "ready"
   })
 }
 
@@ -105,10 +105,10 @@ test "a yes that arrives as the shoes are marked ready never leaves them ready" 
     slip = open(brogues())
     path = slip.path()
     _ = slip.propose("left", "4")
-    for step in ["bench", "jobs/1/done", "jobs/2/done"] { _ = cobbler().post("{path}/{step}", "") }
+    slip.work_on(["bench", "jobs/1/done", "jobs/2/done"])
 
     (_, ready) = simulate(only: [], () => {
-      tasks.all(() => slip.answer(3, "yes"), () => cobbler().post("{path}/ready", ""))
+      tasks.all(() => slip.answer(3, "yes"), () => slip.try_step("ready"))
     })
 
     expect clerk().get(path).text_at("place")

@@ -1,7 +1,7 @@
 // No route ignores a part of a request.
 import server/scenarios { Call, anonymous, checkpoint, served_routes }
 import ./shop {
-  boots, clerk, cobbler, enter_code, expect_no_trace, open, quote, refusal, with_shop,
+  boots, clerk, cobbler, enter_code, expect_no_trace, open, quote, refusal, with_key, with_shop,
 }
 
 with scenarios
@@ -15,14 +15,14 @@ fn good_call(method: Str, pattern: Str) -> Call {
   if method == "GET" { return clerk().new_request(method, path, "") }
 
   action = pattern.cut_last('/').1 else panic("a path has a slash")
-  steps: List<Text> = match action {
+  steps: List<Str> = match action {
     "shelf" | "done" => ["bench"]
     "undone" | "ready" => ["bench", "jobs/1/done", "jobs/2/done"]
     "pickups" => ["bench", "jobs/1/done", "jobs/2/done", "ready"]
     else => []
   }
 
-  for step in steps { _ = cobbler().post("{slip.path()}/{step}", "") }
+  slip.work_on(steps)
 
   body: Text = match action {
     "tickets" => boots()
@@ -106,12 +106,12 @@ test "every route but /healthz refuses a query name that it doesn't take, and ch
 test "a misspelt query lists nobody's tickets, and marks no job" {
   with_shop(() => {
     slip = open(boots())
-    _ = cobbler().post("{slip.path()}/bench", "")
+    slip.work_on(["bench"])
     for query in ["custmer=Zed", "place=bench&plase=ready"] {
       expect refusal(clerk().get("/tickets?{query}")) == "400 unknown_name"
     }
 
-    expect refusal(cobbler().post("{slip.path()}/jobs/1/done?shoes=left", "")) == "400 unknown_name"
+    expect refusal(slip.try_step("jobs/1/done?shoes=left")) == "400 unknown_name"
     expect clerk().get(slip.path()).json_at("jobs.0.done") == "false"
 
     for query in ["place=bench&customer=&limit=1&from=", "from=nonsense", "%70lace=bench&", ""] {
@@ -127,9 +127,7 @@ test "a code that's sent as a query's name is refused, and isn't used up, stored
     since = checkpoint()
     slip = open(boots())
     slip.repair([1, 2])
-    refused = clerk()
-      .with_header("idempotency-key", "k1")
-      .post("/pickups?{slip.code}=1", `{"code":"` + slip.code + `"}`)
+    refused = with_key("k1").post("/pickups?{slip.code}=1", `{"code":"` + slip.code + `"}`)
     expect refusal(refused) == "400 unknown_name" and refused.text_at("field") == slip.code
     expect clerk().get(slip.path()).text_at("place") == "ready"
     expect enter_code(clerk(), slip.code).json_at("total") == "84.50"

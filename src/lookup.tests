@@ -147,7 +147,7 @@ test "a name is found past its punctuation, its lone accents and its invisible c
 test "a search by a word is paged, and narrowed by place" {
   with_shop(() => {
     slips = six_names.map(name => open_for(name))
-    expect cobbler().post("{slips[2].path()}/bench", "").status() == 200
+    slips[2].work_on(["bench"])
 
     first = search_for("lee", "&limit=2")
     expect listed(first) == ["Pat  Lee", "Lee, Pat"]

@@ -114,9 +114,7 @@ test "no other route takes back a done mark" {
         slip = open(brogues())
         _ = slip.propose("left", "4")
         _ = slip.answer(3, "yes")
-        for step in ["bench", "jobs/1/done", "jobs/2/done", "jobs/3/done", last_step] {
-          expect cobbler().post("{slip.path()}/{step}", "").status() == 200
-        }
+        slip.work_on(["bench", "jobs/1/done", "jobs/2/done", "jobs/3/done", last_step])
 
         path = pattern.replace(":id", slip.id).replace(":number", "{number}")
         for client in [clerk(), cobbler()] {

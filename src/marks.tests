@@ -1,21 +1,14 @@
 // Taking back a done mark.
 import tasks
 import server/scenarios { power_loss, start }
-import ./shop { Slip, boots, clerk, cobbler, enter_code, give_back, open, refusal, with_shop }
+import ./shop { boots, clerk, enter_code, give_back, open, refusal, with_shop }
 
 with scenarios
-
-// Has a cobbler post to each of these paths under the ticket's.
-fn work_on(slip: Slip, steps: [Str]) {
-  for step in steps {
-    expect cobbler().post("{slip.path()}/{step}", "").status() == 200
-  }
-}
 
 test "any cobbler can take back a mark, and the job can be marked again" {
   with_shop(() => {
     slip = open(boots())
-    work_on(slip, ["bench", "jobs/2/done"])
+    slip.work_on(["bench", "jobs/2/done"])
 
     undone = slip.take_back(2, by: "di")
     expect undone.status() == 200 and undone.text_at("place") == "bench"
@@ -23,7 +16,7 @@ test "any cobbler can take back a mark, and the job can be marked again" {
       == `{"number":2,"shoes":"pair","work":"soles","price":60.00,"consent":"agreed","done":false}`
     expect undone.json_at("changes") == "[]" and slip.total() == "84.50"
 
-    work_on(slip, ["jobs/1/done", "jobs/2/done", "ready"])
+    slip.work_on(["jobs/1/done", "jobs/2/done", "ready"])
     expect enter_code(clerk(), slip.code).json_at("total") == "84.50"
   })
 }
@@ -31,7 +24,7 @@ test "any cobbler can take back a mark, and the job can be marked again" {
 test "a mark is taken back on the shelf, and a return then calls that job off" {
   with_shop(() => {
     slip = open(boots())
-    work_on(slip, ["bench", "jobs/1/done", "jobs/2/done", "shelf"])
+    slip.work_on(["bench", "jobs/1/done", "jobs/2/done", "shelf"])
     expect refusal(slip.drop(2)) == "409 work_already_done"
 
     undone = slip.take_back(2)
@@ -47,10 +40,10 @@ test "a mark is taken back on the shelf, and a return then calls that job off" {
 test "an extra keeps its yes and its corrected price, and can then be declined" {
   with_shop(() => {
     slip = open(boots())
-    work_on(slip, ["bench"])
+    slip.work_on(["bench"])
     _ = slip.propose("left", "8.00")
     _ = slip.answer(3, "yes")
-    work_on(slip, ["jobs/3/done"])
+    slip.work_on(["jobs/3/done"])
     _ = slip.correct(3, "6.00")
 
     expect slip.take_back(3).json_at("jobs.2")
@@ -66,7 +59,7 @@ test "an extra keeps its yes and its corrected price, and can then be declined" 
 test "only a cobbler takes back a mark, and a job that has none stays as it is" {
   with_shop(() => {
     slip = open(boots())
-    work_on(slip, ["bench", "jobs/1/done"])
+    slip.work_on(["bench", "jobs/1/done"])
     _ = slip.drop(2)
     _ = slip.propose("left", "8.00")
     marked = clerk().get(slip.path()).body
@@ -94,7 +87,7 @@ test "only a cobbler takes back a mark, and a job that has none stays as it is" 
 test "a closed ticket refuses it, whether or not the job is done" {
   with_shop(() => {
     returned = open(boots())
-    work_on(returned, ["bench", "jobs/1/done", "shelf"])
+    returned.work_on(["bench", "jobs/1/done", "shelf"])
     expect give_back(clerk(), returned.code).status() == 200
     for number in 1..=2 {
       expect refusal(returned.take_back(number)) == "409 ticket_closed"
@@ -131,7 +124,7 @@ test "ready shoes go back to the shelf, but only if they lose a mark" {
 test "when it races a return, the job is billed just if its mark stayed" {
   with_shop(() => {
     slip = open(boots())
-    work_on(slip, ["bench", "jobs/1/done", "shelf"])
+    slip.work_on(["bench", "jobs/1/done", "shelf"])
     (undone, bill) = simulate(only: [], () => {
       tasks.all(() => slip.take_back(1), () => give_back(clerk(), slip.code))
     })
@@ -163,9 +156,9 @@ test "when it races a pickup, the shoes leave with all their marks or they stay"
 test "when it races a move to ready, the shoes never end up ready" {
   with_shop(() => {
     slip = open(boots())
-    work_on(slip, ["bench", "jobs/1/done", "jobs/2/done"])
+    slip.work_on(["bench", "jobs/1/done", "jobs/2/done"])
     (undone, ready) = simulate(only: [], () => {
-      tasks.all(() => slip.take_back(2, by: "di"), () => cobbler().post("{slip.path()}/ready", ""))
+      tasks.all(() => slip.take_back(2, by: "di"), () => slip.try_step("ready"))
     })
 
     place = clerk().get(slip.path()).text_at("place")

@@ -1,6 +1,6 @@
 // Compares the running service with a plain model of one ticket, which shares none of its code.
 import server/scenarios { Reply }
-import ./shop { Slip, brogues, clerk, cobbler, enter_code, give_back, open, with_shop }
+import ./shop { Slip, brogues, clerk, enter_code, give_back, open, with_shop }
 
 with scenarios
 
@@ -141,18 +141,16 @@ fn Model.apply(edit self, step: Step) -> Bool {
 
 type Visit { slip: Slip, latest_code: Text, model: Model = Model {} }
 
-fn Visit.finish(self, number: Int) -> Reply {
-  cobbler().post("{@slip.path()}/jobs/{number}/done", "")
-}
+fn Visit.finish(self, number: Int) -> Reply { @slip.try_step("jobs/{number}/done") }
 
 fn Visit.send(self, step: Step) -> Reply {
   match step {
-    :to_bench => cobbler().post("{@slip.path()}/bench", "")
-    :to_shelf => cobbler().post("{@slip.path()}/shelf", "")
+    :to_bench => @slip.try_step("bench")
+    :to_shelf => @slip.try_step("shelf")
     :finish(number) => @finish(number)
     :finish_all => panic("that's taken a job at a time")
     :take_back(number) => @slip.take_back(number)
-    :to_ready => cobbler().post("{@slip.path()}/ready", "")
+    :to_ready => @slip.try_step("ready")
     :propose => @slip.propose("right", "{@model.next_price()}")
     :say_yes(number) => @slip.answer(number, "yes")
     :say_no(number) => @slip.answer(number, "no")

@@ -1,7 +1,8 @@
 import tasks
 import server/scenarios { power_loss, start }
 import ./shop {
-  Slip, brogues, clerk, cobbler, drop_off, enter_code, open, quote, refusal, signed_in, with_shop,
+  Slip, brogues, clerk, cobbler, drop_off, enter_code, open, quote, refusal, signed_in, with_key,
+  with_shop,
 }
 
 with scenarios
@@ -107,7 +108,7 @@ test "when a pickup races a late yes, the shoes leave without that charge or the
 test "whatever fails, one clerk gets the bill once both have retried" {
   with_shop(() => {
     slip = ready_brogues()
-    clerks = ["ann", "bo"].map(name => signed_in(name).with_header("idempotency-key", "pickup"))
+    clerks = ["ann", "bo"].map(name => with_key("pickup", by: name))
     firsts = simulate(() => tasks.map(clerks, each_clerk => enter_code(each_clerk, slip.code)))
 
     retries = tasks.map(clerks, each_clerk => enter_code(each_clerk, slip.code))
@@ -129,7 +130,7 @@ test "a closed ticket takes no more changes, and keeps its bill" {
 
     expect refusal(slip.propose("left", "4")) == "409 ticket_closed"
     for step in ["bench", "shelf", "jobs/1/done", "ready"] {
-      expect cobbler().post("{slip.path()}/{step}", "").status() == 409
+      expect slip.try_step(step).status() == 409
     }
 
     expect clerk().get("{slip.path()}/bill").body == bill.body

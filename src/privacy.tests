@@ -1,16 +1,14 @@
-// A claim code is the shop's one secret. These tests look for it wherever it mustn't be.
+// A claim code is the shop's one secret. These tests look for it wherever it mustn't be. They
+// send keys, since a write that has one is stored with its reply: the likeliest way to the disk.
 import json
 import server/scenarios { Reply, TestClient, anonymous, checkpoint, wait }
 import server/two_worlds
 import ./shop {
   Slip, brogues, clerk, cobbler, enter_code, expect_no_trace, give_back, open, quote, refusal,
-  signed_in, spellings, with_shop,
+  signed_in, spellings, with_key, with_shop,
 }
 
 with scenarios
-
-// A write that has a key is stored along with its reply, which is the likeliest way to the disk.
-fn with_key(key: Str) -> TestClient { clerk().with_header("idempotency-key", key) }
 
 test "a replacement code is shown once, and never stored or logged" {
   with_shop(() => {
@@ -122,7 +120,7 @@ fn near_misses(code: Str) -> List<Text> {
 fn play_with_other_codes(edit worlds: two_worlds.Worlds) {
   slips = List.filled_by(6, _ => open(brogues()))
   for slip in slips { _ = slip.propose("left", "4") }
-  _ = cobbler().post("{slips[3].path()}/bench", "")
+  slips[3].work_on(["bench"])
   for slip in slips[4..] { slip.repair([1, 2]) }
 
   outsiders = [signed_in("bo"), cobbler(), anonymous()]
@@ -162,9 +160,7 @@ fn play_with_other_codes(edit worlds: two_worlds.Worlds) {
   // Tickets in every place get every kind of write, so that refusals are compared too.
   for slip in slips[2..] {
     _ = enter_code(signed_in("bo"), slip.code)
-    for step in ["ready", "jobs/1/done", "bench", "jobs/2/undone"] {
-      _ = cobbler().post("{slip.path()}/{step}", "")
-    }
+    for step in ["ready", "jobs/1/done", "bench", "jobs/2/undone"] { _ = slip.try_step(step) }
 
     _ = slip.propose("right", "4")
     _ = signed_in("bo").post("{slip.path()}/jobs/3/answer", `{"answer":"yes"}`)

@@ -1,9 +1,7 @@
 // Who gets a bill again. test/full_shop.stet tries this when memory is short.
 import tasks
-import server/scenarios { Reply, TestClient, set_disk_fault, start, wait }
-import ./shop {
-  Slip, boots, clerk, cobbler, enter_code, give_back, open, refusal, signed_in, with_shop,
-}
+import server/scenarios { Reply, set_disk_fault, start, wait }
+import ./shop { Slip, boots, clerk, enter_code, give_back, open, refusal, with_key, with_shop }
 
 with scenarios
 
@@ -13,15 +11,13 @@ type Way = pickup | giving_back
 fn Way.prepare(self) -> Slip {
   slip = open(boots())
   last_step = if self == :pickup { "ready" } else { "shelf" }
-  for step in ["bench", "jobs/1/done", "jobs/2/done", last_step] {
-    _ = cobbler().post("{slip.path()}/{step}", "")
-  }
+  slip.work_on(["bench", "jobs/1/done", "jobs/2/done", last_step])
 
   slip
 }
 
-fn Way.send(self, slip: Slip, key: Str, by: TestClient = clerk()) -> Reply {
-  keyed = by.with_header("idempotency-key", key)
+fn Way.send(self, slip: Slip, key: Str, by: Str = "ann") -> Reply {
+  keyed = with_key(key, by)
   if self == :pickup { enter_code(keyed, slip.code) } else { give_back(keyed, slip.code) }
 }
 
@@ -56,10 +52,10 @@ test "a used code gets its bill only in the same clerk's retry of the same reque
   with_shop(() => {
     (slip, other) = (way.prepare(), way.prepare())
     expect way.send(slip, "k1").status() == 200 and way.send(other, "k2").status() == 200
-    expect clerk().with_header("idempotency-key", "k3").post("/tickets", boots()).status() == 201
+    expect with_key("k3").post("/tickets", boots()).status() == 201
 
     expect refusal(way.send(slip, "new")) == "409 code_used"
-    expect refusal(way.send(slip, "k1", by: signed_in("bo"))) == "409 code_used"
+    expect refusal(way.send(slip, "k1", by: "bo")) == "409 code_used"
     for key in ["k2", "k3"] { expect refusal(way.send(slip, key)) == "409 key_reused" }
     other_way: Way = if way == :pickup { :giving_back } else { :pickup }
     expect refusal(other_way.send(slip, "k1")) == "409 key_reused"
@@ -76,10 +72,10 @@ test "a key that a clerk used as a cobbler doesn't pass for a retry" {
   with_shop(() => {
     slip = way.prepare()
     expect way.send(slip, "k1").status() == 200
-    keyed = cobbler().with_header("idempotency-key", "k2")
+    keyed = with_key("k2", by: "cy")
     expect keyed.post("{open(boots()).path()}/bench", "").status() == 200
 
     start(["COUNTER_TOKENS=cy:clerk-0123456789abcdef"])
-    expect refusal(way.send(slip, "k2", by: signed_in("clerk"))) == "409 role_lowered"
+    expect refusal(way.send(slip, "k2", by: "clerk")) == "409 role_lowered"
   })
 }

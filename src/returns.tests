@@ -2,7 +2,7 @@
 import tasks
 import server/scenarios { checkpoint, power_loss, start }
 import ./shop {
-  boots, clerk, cobbler, enter_code, expect_no_trace, give_back, open, refusal, signed_in,
+  boots, clerk, cobbler, enter_code, expect_no_trace, give_back, open, refusal, signed_in, with_key,
   with_shop,
 }
 
@@ -14,14 +14,14 @@ test "a return calls off the unfinished work, and bills the rest" {
     path = slip.path()
     for price in ["8.00", "12.00", "5.00"] { _ = slip.propose("left", price) }
     for number in 3..=4 { _ = slip.answer(number, "yes") }
-    for step in ["bench", "jobs/1/done", "jobs/3/done"] { _ = cobbler().post("{path}/{step}", "") }
+    slip.work_on(["bench", "jobs/1/done", "jobs/3/done"])
     _ = slip.correct(1, "20.00")
 
     expect refusal(slip.drop(4)) == "409 not_a_repair"
     expect refusal(slip.correct(5, "4.00")) == "409 not_approved"
     expect refusal(give_back(clerk(), slip.code)) == "409 not_on_shelf"
 
-    expect cobbler().post("{path}/shelf", "").status() == 200
+    slip.work_on(["shelf"])
     bill = give_back(clerk(), slip.code)
     expect bill.status() == 200 and bill.json_at("total") == "28.00"
     expect bill.json_at("lines")
@@ -60,7 +60,7 @@ test "a return takes the current code once, and closes the ticket as a pickup do
     expect give_back(clerk(), code[1..]).text_at("field") == "code"
     expect give_back(clerk(), code, reason: " ").text_at("field") == "reason"
 
-    ann = clerk().with_header("idempotency-key", "return")
+    ann = with_key("return")
     for _ in 0..2 {
       bill = give_back(ann, code.lower_ascii().replace("-", ""))
       expect bill.json_at("lines") == "[]" and bill.json_at("total") == "0.00"
@@ -84,7 +84,7 @@ test "a return takes the current code once, and closes the ticket as a pickup do
     }
 
     for step in ["bench", "shelf", "jobs/1/done", "ready"] {
-      expect cobbler().post("{slip.path()}/{step}", "").status() == 409
+      expect slip.try_step(step).status() == 409
     }
   })
 }
@@ -109,7 +109,7 @@ test "no reason or added repair holds a working code, even the one that's being 
     expect_no_trace(since, slip.code)
 
     // Other refusals come first.
-    _ = cobbler().post("{other.path()}/bench", "")
+    other.work_on(["bench"])
     expect refusal(give_back(clerk(), other.code, text)) == "409 not_on_shelf"
     expect refusal(give_back(clerk(), "0000-0000-0000", text)) == "404 unknown_code"
 
@@ -131,7 +131,7 @@ test "a ticket that has had its last correction can still have a drop and a retu
       expect reply.status() == 403
     }
 
-    expect refusal(cobbler().post("{slip.path()}/shelf", "")) == "409 not_on_bench"
+    expect refusal(slip.try_step("shelf")) == "409 not_on_bench"
     expect slip.drop(2, " ").status() == 400
 
     for round in 0..100 {
@@ -162,10 +162,7 @@ test "when a return races a move to the bench, just one of those succeeds" {
   with_shop(() => {
     slip = open(boots())
     (returned, moved) = simulate(only: [], () => {
-      tasks.all(
-        () => give_back(clerk(), slip.code),
-        () => cobbler().post("{slip.path()}/bench", ""),
-      )
+      tasks.all(() => give_back(clerk(), slip.code), () => slip.try_step("bench"))
     })
 
     place = clerk().get(slip.path()).text_at("place")
@@ -204,7 +201,7 @@ test "when a pickup races an added repair and a return, the shoes leave once" {
 test "whatever fails, one clerk gets a return's bill once both have retried" {
   with_shop(() => {
     slip = open(boots())
-    clerks = ["ann", "bo"].map(name => signed_in(name).with_header("idempotency-key", "return"))
+    clerks = ["ann", "bo"].map(name => with_key("return", by: name))
     firsts = simulate(() => tasks.map(clerks, each_clerk => give_back(each_clerk, slip.code)))
 
     retries = tasks.map(clerks, each_clerk => give_back(each_clerk, slip.code))

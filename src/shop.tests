@@ -23,6 +23,11 @@ pub fn signed_in(name: Str) -> TestClient {
 pub fn clerk() -> TestClient { signed_in("ann") }
 pub fn cobbler() -> TestClient { signed_in("cy") }
 
+// Sends each request with this `Idempotency-Key`.
+pub fn with_key(key: Str, by: Str = "ann") -> TestClient {
+  signed_in(by).with_header("idempotency-key", key)
+}
+
 pub fn quote(shoes: Str, work: Str, price: Str) -> Text {
   `{"shoes":"` + shoes + `","work":"` + work + `","price":` + price + "}"
 }
@@ -100,14 +105,19 @@ pub fn Slip.changes(self) -> List<Text> {
   })
 }
 
+// Has a cobbler post to a path under the ticket's, such as "bench" or "jobs/1/done".
+pub fn Slip.try_step(self, step: Str) -> Reply { cobbler().post("{@path()}/{step}", "") }
+
+// Has a cobbler take these steps, each of which has to be accepted.
+pub fn Slip.work_on(self, steps: [Str]) {
+  for step in steps { expect @try_step(step).status() == 200 }
+}
+
 // Takes the shoes to the bench, does these jobs, and marks the shoes ready.
 pub fn Slip.repair(self, jobs: [Int]) {
-  expect cobbler().post("{@path()}/bench", "").status() == 200
-  for number in jobs {
-    expect cobbler().post("{@path()}/jobs/{number}/done", "").status() == 200
-  }
-
-  expect cobbler().post("{@path()}/ready", "").text_at("place") == "ready"
+  @work_on(["bench"])
+  for number in jobs { @work_on(["jobs/{number}/done"]) }
+  expect @try_step("ready").text_at("place") == "ready"
 }
 
 pub fn Slip.replace_code(self, identity_check: Str = "driving license") -> Reply {
