@@ -86,6 +86,20 @@ test "a dropped repair is on record once, isn't billed, and doesn't hold the sho
   })
 }
 
+test "shoes whose repairs are all dropped still go by the bench to their pickup" {
+  with_shop(() => {
+    slip = open(boots())
+    for number in 1..=2 { expect slip.drop(number).status() == 200 }
+    expect refusal(enter_code(clerk(), slip.code)) == "409 not_ready"
+    expect refusal(slip.try_step("ready")) == "409 not_on_bench"
+
+    slip.work_on(["bench", "ready"])
+    bill = enter_code(clerk(), slip.code)
+    expect bill.status() == 200
+    expect bill.json_at("lines") == "[]" and bill.json_at("total") == "0.00"
+  })
+}
+
 test "only a repair is dropped, and only for a reason" {
   with_shop(() => {
     slip = open(boots())

@@ -122,6 +122,26 @@ test "a misspelt query lists nobody's tickets, and marks no job" {
   })
 }
 
+test "an unknown query name is refused before a bad job or body, but after a search's bad value" {
+  with_shop(() => {
+    path = open(boots()).path()
+    too_long = " ".repeat(600_000)
+    for (number, body, status) in [
+      ("x", "", 404),
+      ("1", `{"y":1}`, 400),
+      ("1", too_long[..], 413),
+    ] {
+      done = "{path}/jobs/{number}/done"
+      expect cobbler().post(done, body).status() == status
+      refused = cobbler().post("{done}?x=1", body)
+      expect refusal(refused) == "400 unknown_name" and refused.text_at("field") == "x"
+    }
+
+    search = clerk().get("/tickets?x=1&limit=0")
+    expect refusal(search) == "400 bad_request" and search.text_at("field") == "limit"
+  })
+}
+
 test "a code that's sent as a query's name is refused, and isn't used up, stored or logged" {
   with_shop(() => {
     since = checkpoint()

@@ -1,7 +1,9 @@
-// Who gets a bill again. test/full_shop.stet tries this when memory is short.
+// Requests that are sent twice. test/full_shop.stet also retries some when memory is short.
 import tasks
 import server/scenarios { Reply, set_disk_fault, start, wait }
-import ./shop { Slip, boots, clerk, enter_code, give_back, open, refusal, with_key, with_shop }
+import ./shop {
+  Slip, boots, clerk, enter_code, give_back, open, quote, refusal, with_key, with_shop,
+}
 
 with scenarios
 
@@ -77,5 +79,23 @@ test "a key that a clerk used as a cobbler doesn't pass for a retry" {
 
     start(["COUNTER_TOKENS=cy:clerk-0123456789abcdef"])
     expect refusal(way.send(slip, "k2", by: "clerk")) == "409 role_lowered"
+  })
+}
+
+test "a retried repair is added once and gets its first reply, but is added again without its key" {
+  with_shop(() => {
+    slip = open(boots())
+    (path, lace) = ("{slip.path()}/repairs", quote("left", "lace", "3.00"))
+    first = with_key("k1").post(path, lace)
+    slip.work_on(["bench"])
+
+    retry = with_key("k1").post(path, lace)
+    expect retry.status() == 200 and retry.body == first.body and retry.text_at("place") == "shelf"
+    ticket = clerk().get(slip.path())
+    expect ticket.text_at("place") == "bench" and ticket.int_at("jobs.size") == 3
+    expect slip.changes().size == 1 and slip.total() == "87.50"
+
+    expect refusal(with_key("k1").post(path, quote("left", "lace", "4.00"))) == "409 key_reused"
+    expect clerk().post(path, lace).status() == 200 and slip.total() == "90.50"
   })
 }

@@ -89,6 +89,39 @@ test "a return takes the current code once, and closes the ticket as a pickup do
   })
 }
 
+test "a return is stamped in `collected`, as it is in the record" {
+  with_shop(() => {
+    slip = open(boots())
+    expect give_back(signed_in("bo"), slip.code).status() == 200
+    closed = clerk().get(slip.path())
+    expect closed.int_at("changes.size") == 1 and closed.text_at("collected.by") == "bo"
+    expect closed.json_at("collected") == closed.json_at("changes.0.stamp")
+  })
+}
+
+test "a returned ticket refuses every step and every change to a job" {
+  with_shop(() => {
+    slip = open(boots())
+    expect give_back(signed_in("bo"), slip.code).status() == 200
+    closed = clerk().get(slip.path()).body
+
+    expect refusal(slip.try_step("bench")) == "409 not_on_shelf"
+    for step in ["shelf", "ready", "jobs/1/done"] {
+      expect refusal(slip.try_step(step)) == "409 not_on_bench"
+    }
+
+    expect refusal(slip.try_step("jobs/3/done")) == "404 no_such_job"
+    for (number, expected) in [(1, "409 ticket_closed"), (3, "404 no_such_job")] {
+      expect refusal(slip.take_back(number)) == expected
+      expect refusal(slip.answer(number, "yes")) == expected
+      expect refusal(slip.drop(number)) == expected
+      expect refusal(slip.correct(number, "24.50")) == expected
+    }
+
+    expect clerk().get(slip.path()).body == closed
+  })
+}
+
 test "no reason or added repair holds a working code, even the one that's being entered" {
   with_shop(() => {
     since = checkpoint()

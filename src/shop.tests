@@ -1,7 +1,8 @@
 // What the scenes share: the real server on a simulated network, disk and clock, and its staff.
 import json
 import server/scenarios {
-  Checkpoint, Reply, TestClient, as_user, count_writes_containing, send_sigterm, start,
+  Checkpoint, Reply, TestClient, as_user, count_writes_containing, main_host, send_sigterm, start,
+  start_command,
 }
 import ./main
 
@@ -148,4 +149,12 @@ pub fn expect_no_trace(since: Checkpoint, code: Str) {
   for spelling in spellings(code) {
     expect count_writes_containing(spelling) == 0 and not since.was_logged(spelling)
   }
+}
+
+// Starts the service with these settings, which it has to refuse, and returns what it printed.
+pub fn refused_start(settings: Str) -> Text {
+  service = start_command("PORT=8090 DATA=shop {settings}")
+  expect service.wait_for_exit(5s) == 2
+  expect main_host().edit_disk(disk => disk.files.is_empty() and not disk.is_folder("shop"))
+  service.stdout() + service.stderr()
 }

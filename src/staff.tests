@@ -1,20 +1,33 @@
 import json
 import shlex
-import server/scenarios { anonymous, main_host, start, start_command }
+import server/scenarios { anonymous, start }
 import ./main
+import ./shop { boots, enter_code, open, refused_start, signed_in, with_shop }
 
 with scenarios
 
-// Starts the service with these settings, which it has to refuse, and returns what it printed.
-fn refused_start(settings: Str) -> Text {
-  service = start_command("PORT=8090 DATA=shop {settings}")
-  expect service.wait_for_exit(5s) == 2
-  expect main_host().edit_disk(disk => disk.files.is_empty() and not disk.is_folder("shop"))
-  service.stdout() + service.stderr()
-}
-
 fn signs_in(token: Str) -> Bool {
   anonymous().with_header("authorization", "Bearer {token}").get("/tickets").status() == 200
+}
+
+test "a clerk who is taken off the list is refused, and stays on the tickets that she opened" {
+  with_shop(() => {
+    slip = open(boots())
+    slip.repair([1, 2])
+    start(["COUNTER_TOKENS=bo:bo-0123456789abcdef"])
+    expect signed_in("ann").get(slip.path()).status() == 401
+    expect enter_code(signed_in("ann"), slip.code).status() == 401
+
+    expect enter_code(signed_in("bo"), slip.code).json_at("total") == "84.50"
+    closed = signed_in("bo").get(slip.path())
+    expect closed.text_at("opened.by") == "ann" and closed.text_at("collected.by") == "bo"
+  })
+}
+
+test "the service doesn't start without a list of cobblers" {
+  scenarios.run(main.main, autostart: false, () => {
+    expect refused_start("COUNTER_TOKENS=ann:ann-0123456789abcdef").contains("COBBLER_TOKENS")
+  })
 }
 
 test "a staff entry that's written backwards stops the service, which shows neither half" {
