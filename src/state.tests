@@ -6,11 +6,13 @@ const stamp = Stamp { by: "ann", at: Moment.epoch() }
 
 fn heel(price: Price = 10) -> Quote { Quote { shoes: :left, work: "heel", price } }
 
-fn boots(repairs: [Quote] = [heel()]) -> DropOff {
+fn drop_off_with(repairs: [Quote]) -> DropOff {
   DropOff { customer: "Dee", description: "boots", shoes: :pair, repairs }
 }
 
-fn opened(repairs: [Quote] = [heel()]) -> Ticket { Ticket.open(boots(repairs), [0; 32], stamp) }
+fn opened(repairs: [Quote] = [heel()]) -> Ticket {
+  Ticket.open(drop_off_with(repairs), [0; 32], stamp)
+}
 
 type Stage = new | on_bench | proposed | approved | declined | done | ready | collected
 
@@ -64,9 +66,9 @@ fn false_stamp() -> Stamp {
 
 test "the customer, the description and the opening stamp stay as they were" {
   now = each(
-    Ticket.open(DropOff { ..boots(), customer: "Eve" }, [0; 32], stamp),
-    Ticket.open(DropOff { ..boots(), description: "clogs" }, [0; 32], stamp),
-    Ticket.open(boots(), [0; 32], false_stamp()),
+    Ticket.open(DropOff { ..drop_off_with([heel()]), customer: "Eve" }, [0; 32], stamp),
+    Ticket.open(DropOff { ..drop_off_with([heel()]), description: "clogs" }, [0; 32], stamp),
+    Ticket.open(drop_off_with([heel()]), [0; 32], false_stamp()),
   )
   expect broken(counter_role, opened(), now) == "what was noted at drop-off never changes"
 }
@@ -84,7 +86,7 @@ fn recoded(replacements: [(u8, Words)], by: Stamp = stamp) -> Ticket {
 
 test "no code is changed off the record, and no entry is dropped or rewritten" {
   (was, now) = each(
-    (opened(), Ticket.open(boots(), [1; 32], stamp)),
+    (opened(), Ticket.open(drop_off_with([heel()]), [1; 32], stamp)),
     (recoded([(1, "passport")]), recoded([(2, "passport")])),
     (recoded([(0, "passport")]), opened()),
     (recoded([(1, "none")]), recoded([(1, "passport")])),
@@ -116,7 +118,7 @@ test "nothing is stamped with another's name or another time" {
   var collected = at(:ready)
   collected.collect(forged)
   (was, now) = each<(Ticket?, Ticket)>(
-    (none, Ticket.open(boots(), [0; 32], forged)),
+    (none, Ticket.open(drop_off_with([heel()]), [0; 32], forged)),
     (opened(), recoded([(1, "passport")], by: forged)),
     (at(:ready), collected),
     (opened(), opened().with_repair(by: forged)),
@@ -143,27 +145,32 @@ fn with_extra(answers: [Answer]) -> Ticket {
   ticket
 }
 
-fn Ticket.repaired(self, jobs: [Int]) -> Ticket {
-  var ticket = copy self
-  ticket.move_to_bench()
-  for number in jobs { ticket.finish_job(number) }
-  ticket.move_to_ready()
-  ticket
-}
-
-fn Ticket.put_down(self, done: [Int]) -> Ticket {
+// This ticket once a cobbler has done these jobs at the bench, and left the shoes in `place`.
+fn Ticket.left_at(self, place: Place, done: [Int]) -> Ticket {
   var ticket = copy self
   ticket.move_to_bench()
   for number in done { ticket.finish_job(number) }
-  ticket.move_to_shelf()
+  match place {
+    :bench => {}
+    :shelf => ticket.move_to_shelf()
+    :ready => ticket.move_to_ready()
+    :collected | :returned => panic("a cobbler can't close a ticket")
+  }
+
   ticket
 }
 
+// A ticket with two repairs, which is on the bench with these jobs done.
+fn on_bench(done: [Int]) -> Ticket { opened([heel(), heel()]).left_at(:bench, done) }
+
 test "ready shoes don't go back for nothing, for a no, or for a yes that was given earlier" {
   (was, now) = each(
-    (with_extra([]).repaired([1]), with_extra([]).put_down(done: [1])),
-    (with_extra([]).repaired([1]), with_extra([:no]).put_down(done: [1])),
-    (with_extra([:yes]).repaired([1, 2]), with_extra([:yes]).put_down(done: [1, 2])),
+    (with_extra([]).left_at(:ready, done: [1]), with_extra([]).left_at(:shelf, done: [1])),
+    (with_extra([]).left_at(:ready, done: [1]), with_extra([:no]).left_at(:shelf, done: [1])),
+    (
+      with_extra([:yes]).left_at(:ready, done: [1, 2]),
+      with_extra([:yes]).left_at(:shelf, done: [1, 2]),
+    ),
   )
   expect broken(counter_role, was, now) == "ready shoes go back only for more work"
 }
@@ -200,14 +207,6 @@ test "the work isn't changed off the record, and no entry is removed or rewritte
   expect broken(counter_role, was, now) == "every change to the work stays on record"
 }
 
-// A ticket with two repairs, which is on the bench with these jobs done.
-fn on_bench(done: [Int]) -> Ticket {
-  var ticket = opened([heel(), heel()])
-  ticket.move_to_bench()
-  for number in done { ticket.finish_job(number) }
-  ticket
-}
-
 test "no job is marked done away from the bench" {
   expect broken(cobbler_role, opened([heel(), heel()]), on_bench([1]))
     == "a job is marked done only at the bench"
@@ -223,11 +222,11 @@ test "no mark is taken back along with another change" {
     (on_bench([1]), on_bench([]).repriced(each(1, 2), 5)),
     (on_bench([1]), on_bench([]).repriced(1, 5).repriced(1, 10)),
     (on_bench([1]), with_changes(on_bench([]), two.after_drop(1).changes)),
-    (two.put_down(done: [1]), two.given_back()),
-    (opened().put_down(done: [1]), with_extra([])),
-    (opened().put_down(done: [1]), recoded([(1, "passport")])),
-    (with_extra([]).repaired([1]), with_extra([each(Answer.all)])),
-    (with_extra([:yes]).put_down(done: [2]), with_extra([:yes, :no])),
+    (two.left_at(:shelf, done: [1]), two.given_back()),
+    (opened().left_at(:shelf, done: [1]), with_extra([])),
+    (opened().left_at(:shelf, done: [1]), recoded([(1, "passport")])),
+    (with_extra([]).left_at(:ready, done: [1]), with_extra([each(Answer.all)])),
+    (with_extra([:yes]).left_at(:shelf, done: [2]), with_extra([:yes, :no])),
   )
   expect broken(cobbler_role, was, now) == "taking back a mark changes nothing else"
 }
@@ -235,7 +234,7 @@ test "no mark is taken back along with another change" {
 test "no new text holds a working code, though one that's already stored may" {
   printed = "7KQ2-M9XD-40TB"
   hash = ClaimCode.read(printed)?.hash() else panic("that's a code")
-  clean = Ticket.open(boots(), hash, stamp)
+  clean = Ticket.open(drop_off_with([heel()]), hash, stamp)
   quote = Quote { ..heel(), work: printed }
   var once = copy clean, replaced = copy clean
   once.propose_extra(quote)
@@ -259,6 +258,7 @@ fn Ticket.after_yes(self, number: Int) -> Ticket {
 }
 
 test "each role does only its own work" {
+  awaiting_answer = with_extra([]).left_at(:ready, done: [1])
   (owner, was, now) = each<(Int, Ticket?, Ticket)>(
     (counter_role, none, at(:new)),
     (counter_role, at(:new), recoded([(1, "passport")])),
@@ -266,7 +266,7 @@ test "each role does only its own work" {
     (counter_role, at(:new), recoded([(0, "passport")])),
     (counter_role, at(:approved), at(:declined)),
     (counter_role, with_extra([]), with_extra([:no])),
-    (counter_role, with_extra([]).repaired([1]), with_extra([]).repaired([1]).after_yes(2)),
+    (counter_role, awaiting_answer, awaiting_answer.after_yes(2)),
     (counter_role, at(:ready), at(:collected)),
     (counter_role, with_extra([:yes]), with_extra([:yes]).given_back()),
     (counter_role, at(:ready), at(:ready).with_repair()),
@@ -278,8 +278,8 @@ test "each role does only its own work" {
     (cobbler_role, at(:declined), at(:done)),
     (cobbler_role, at(:done), at(:ready)),
     (cobbler_role, on_bench([1, 2]), on_bench([2])),
-    (cobbler_role, opened().put_down(done: [1]), opened()),
-    (cobbler_role, opened().repaired([1]), opened()),
+    (cobbler_role, opened().left_at(:shelf, done: [1]), opened()),
+    (cobbler_role, opened().left_at(:ready, done: [1]), opened()),
   )
   for role in [0, counter_role, cobbler_role] {
     expect broken(role, was, now)
