@@ -1,65 +1,32 @@
 // Retries pickups and returns on the built server once its memory is half full, when the store
 // stops keeping long replies. A scene has no memory limit, so it can't try that.
 import exec
-import json { Json }
-import settings
+import json
 import tasks
 import web
-
-type Money = Decimal(2)
-
-data Quote is Json { shoes: Text, work: Text, price: Int }
-data DropOff is Json { customer: Text, description: Text, shoes: Text, repairs: List<Quote> }
-data Slip is Json { id: Text, claim_code: Text }
-data Bill is Json { ticket: Text, total: Money }
-
-fn start() -> exec.Child {
-  program = settings.program("PROGRAM") else panic("PROGRAM isn't set")
-  options = exec.Start {
-    output: :pipe,
-    overrides: exec.any_environment(),
-    settings: [
-      exec.EnvVar {
-        name: "COUNTER_TOKENS",
-        value: "ann:ann-0123456789abcdef,bo:bo-0123456789abcdef",
-      },
-      exec.EnvVar { name: "COBBLER_TOKENS", value: "cy:cy-0123456789abcdef" },
-      exec.EnvVar { name: "STET_MEMORY", value: "64M" },
-    ],
-  }
-
-  :started(server) = exec.start(program, options) else panic("the server didn't start")
-  if Exec.stream(server, :output)?.next() is none { panic("the server didn't listen") }
-  server
+import ./helpers/built_shop {
+  Bill, DropOff, Money, drop_off_of, open, signed_in, start, stop_cleanly,
 }
 
-fn post(by: Str, path: Url, body: Str = `{}`, key: Str? = none) -> web.Response {
-  url = settings.url("URL") else panic("URL isn't set")
-  client = web.Client {
-    site: web.site(url),
-    auth: web.bearer_from_secret("{by}-0123456789abcdef", url),
-  }
-
+fn post(by: Str, path: Url, body: Str, key: Str?) -> web.Response {
   var headers = List<(Str, Str)>()
   if key is some(sent) { headers.push(("idempotency-key", sent)) }
-  :response(reply) = client.send(path, web.Request { method: "POST", headers, body: :json(body) })
-    else panic("the server didn't reply")
+  request = web.Request { method: "POST", headers, body: :json(body) }
+  :response(reply) = signed_in(by).send(path, request) else panic("the server didn't reply")
   reply
 }
 
-fn drop_off(repair_count: Int, work: Str = "!") -> Text {
-  repairs = List.filled(repair_count, Quote { shoes: "pair", work: work.repeat(500), price: 1 })
-  json.encode(DropOff { customer: "Dee Park", description: "boots", shoes: "pair", repairs })
+// Each repair's work is 500 bytes of `filler`, so the fourth takes a bill over 2,000 bytes.
+fn long_drop_off(repair_count: Int, filler: Str = "!") -> DropOff {
+  drop_off = drop_off_of(filler.repeat(500), repair_count)
+  DropOff { ..drop_off, customer: "Dee Park", description: "boots" }
 }
 
 // A pickup or a return that the server would accept, and what it should bill.
 data Release { route: Text, body: Text, bill: Bill }
 
-fn prepare(route: Str, repair_count: Int, work: Str = "!") -> Release {
-  slip = json.decode<Slip>(post("ann", "/tickets", drop_off(repair_count, work)).body)
-  _ = post("cy", "/tickets/{slip.id}/bench")
-  for number in 1..=repair_count { _ = post("cy", "/tickets/{slip.id}/jobs/{number}/done") }
-
+fn prepare(route: Str, repair_count: Int, filler: Str = "!") -> Release {
+  slip = open(long_drop_off(repair_count, filler))
   code = json.object().put("code", slip.claim_code)
   (place, body) = if route == "pickups" {
     ("ready", code)
@@ -67,7 +34,7 @@ fn prepare(route: Str, repair_count: Int, work: Str = "!") -> Release {
     ("shelf", code.put("reason", "moving"))
   }
 
-  _ = post("cy", "/tickets/{slip.id}/{place}")
+  slip.do_every_job(repair_count, place)
   Release { route, body: body.finish(), bill: Bill { ticket: slip.id, total: Money(repair_count) } }
 }
 
@@ -88,7 +55,7 @@ fn check_conflict(reply: web.Response, code: Str) {
 // The last of these bills is the longest, since JSON takes six bytes for each byte of its work.
 fn retry_bills_of_every_length() {
   for route in ["pickups", "returns"] {
-    for (repair_count, work) in [
+    for (repair_count, filler) in [
       (1, "!"),
       (3, "!"),
       (4, "!"),
@@ -96,7 +63,7 @@ fn retry_bills_of_every_length() {
       (100, "!"),
       (100, "\u{1}"),
     ] {
-      release = prepare(route, repair_count, work)
+      release = prepare(route, repair_count, filler)
       bills = tasks.map_index(8, _ => release.billed(key: release.bill.ticket))
       if bills.any(bill => bill != bills[0]) { panic("{route} sent two different bills") }
     }
@@ -104,10 +71,9 @@ fn retry_bills_of_every_length() {
 }
 
 fn main() {
-  var server = start()
-  for _ in 0..600 {
-    if post("ann", "/tickets", drop_off(100)).status != 201 { panic("the shop filled up early") }
-  }
+  little_memory = [exec.EnvVar { name: "STET_MEMORY", value: "64M" }]
+  var server = start(little_memory)
+  for _ in 0..600 { _ = open(long_drop_off(100)) }
 
   retry_bills_of_every_length()
 
@@ -122,12 +88,12 @@ fn main() {
   check_conflict(pickup.send("ann", none), "code_used")
   check_conflict(pickup.send("ann", "new"), "code_used")
   check_conflict(pickup.send("bo", "k1"), "code_used")
-  _ = post("ann", "/tickets", drop_off(1), "k3")
+  _ = post("ann", "/tickets", json.encode(long_drop_off(1)), "k3")
 
   _ = exec.stop(server, :kill, 0s)
-  server = start()
+  server = start(little_memory)
   if pickup.billed("k1") != bill { panic("a restart changed the bill") }
-  check_conflict(post("ann", "/tickets", drop_off(1), "k3"), "already_done")
+  check_conflict(post("ann", "/tickets", json.encode(long_drop_off(1)), "k3"), "already_done")
 
-  if exec.stop(server, :term, 10s) is not :exited(0) { panic("the server didn't stop cleanly") }
+  stop_cleanly(server)
 }

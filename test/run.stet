@@ -1,21 +1,13 @@
 // Tries the built server on real sockets and files: the largest ticket, the longest record, races
-// between many clerks, a kill, 20,000 tickets, and bad settings. It's run in an empty folder, with
-// the program's path in PROGRAM, a free port in PORT, and its address in URL.
+// between many clerks, a kill, 20,000 tickets, and bad settings.
 import exec
 import json { Json }
-import settings
 import tasks
 import web
+import ./helpers/built_shop {
+  Bill, DropOff, Quote, Slip, drop_off_of, launch, listens, open, signed_in, start, stop_cleanly,
+}
 
-const clerk_token = "clerk-0123456789abcdef"
-const cobbler_token = "cobbler-0123456789abcdef"
-
-type Money = Decimal(2)
-
-data Quote is Json { shoes: Text, work: Text, price: Int }
-data DropOff is Json { customer: Text, description: Text, shoes: Text, repairs: List<Quote> }
-data Slip is Json { id: Text, claim_code: Text }
-data Bill is Json { total: Money }
 data Change { kind: Text }
 data Record is Json { changes: List<Change> }
 data Job { done: Bool }
@@ -23,46 +15,11 @@ data Progress is Json { place: Text, jobs: List<Job> }
 data Listed is Json { id: Text }
 data Page is Json { tickets: List<Listed>, next: Text? }
 
-fn launch(cobblers: Setting) -> exec.Child {
-  program = settings.program("PROGRAM") else panic("PROGRAM isn't set")
-  options = exec.Start {
-    output: :pipe,
-    overrides: exec.any_environment(),
-    settings: [
-      exec.EnvVar { name: "COUNTER_TOKENS", value: "ann:clerk-0123456789abcdef" },
-      exec.EnvVar { name: "COBBLER_TOKENS", value: cobblers },
-    ],
-  }
-
-  :started(server) = exec.start(program, options) else panic("the server didn't start")
-  server
-}
-
-// The server prints a line once it's listening.
-fn listens(server: exec.Child) -> Bool { Exec.stream(server, :output)?.next() is not none }
-
-fn start() -> exec.Child {
-  server = launch("cy:cobbler-0123456789abcdef")
-  if not listens(server) { panic("the server didn't start") }
-  server
-}
-
 // JSON takes six bytes for each byte of this text.
 fn longest_text() -> Text { "\u{1}".repeat(500) }
 
 fn largest_drop_off() -> DropOff {
-  repairs = List.filled(100, Quote { shoes: "pair", work: longest_text(), price: 1_000_000 })
-  DropOff { customer: longest_text(), description: longest_text(), shoes: "pair", repairs }
-}
-
-// Takes a ticket of 100 jobs from the shelf to ready.
-fn do_every_job(cobbler: web.Client, id: Str) {
-  _ = cobbler.request("/tickets/{id}/bench", web.Request { method: "POST" })
-  for number in 1..=100 {
-    _ = cobbler.request("/tickets/{id}/jobs/{number}/done", web.Request { method: "POST" })
-  }
-
-  _ = cobbler.request("/tickets/{id}/ready", web.Request { method: "POST" })
+  drop_off_of(longest_text(), repair_count: 100, price: 1_000_000)
 }
 
 // Takes back all 100 marks at the same moment.
@@ -92,7 +49,7 @@ fn pick_up(clerk: web.Client, code: Str) -> Bill? {
 // for, and returns its id.
 fn return_the_most_changed_ticket(clerk: web.Client, cobbler: web.Client) -> Text {
   text = longest_text()
-  slip = clerk.post_json<Slip>("/tickets", json.encode(drop_off_of(text)))
+  slip = open(drop_off_of(text))
   repair = json.encode(Quote { shoes: "pair", work: text, price: 1_000_000 })
   for _ in 2..=100 {
     _ = clerk.post_json<Listed>("/tickets/{slip.id}/repairs", repair)
@@ -111,7 +68,7 @@ fn return_the_most_changed_ticket(clerk: web.Client, cobbler: web.Client) -> Tex
 
   body = json.object().put("code", slip.claim_code).put("reason", text).finish()
   bills = tasks.map_index(32, _ => release(clerk, "returns", body)).filter_map(bill => bill)
-  if bills != [Bill { total: 0 }] { panic("the return worked {bills.size} times") }
+  if bills != [Bill { ticket: slip.id, total: 0 }] { panic("the return worked {bills.size} times") }
   slip.id
 }
 
@@ -125,18 +82,10 @@ fn count_tickets(clerk: web.Client) -> Int {
   }
 }
 
-fn drop_off_of(text: Str, repair_count: Int = 1) -> DropOff {
-  repairs = List.filled(repair_count, Quote { shoes: "pair", work: text, price: 1 })
-  DropOff { customer: text, description: text, shoes: "pair", repairs }
-}
-
 // These names share their longest word, so each search has to walk them all.
 fn search_a_crowd(clerk: web.Client) {
   _ = tasks.map_index(50, batch => {
-    for number in 0..400 {
-      body = json.encode(drop_off_of("Christopher B{batch} N{number}"))
-      _ = clerk.post_json<Slip>("/tickets", body)
-    }
+    for number in 0..400 { _ = open(drop_off_of("Christopher B{batch} N{number}")) }
   })
 
   for (typed, count) in [
@@ -152,7 +101,7 @@ fn search_a_crowd(clerk: web.Client) {
 // Every stretch of every text could be a code, which makes about 50,000 to look up.
 fn hide_a_code_in_the_largest_ticket(clerk: web.Client) {
   var drop_off = drop_off_of("0123456789".repeat(50), repair_count: 100)
-  code = clerk.post_json<Slip>("/tickets", json.encode(drop_off)).claim_code
+  code = open(drop_off).claim_code
 
   drop_off.repairs[99].work = code.pad_start(500, '7')
   request = web.Request { method: "POST", body: :json(json.encode(drop_off)) }
@@ -161,19 +110,15 @@ fn hide_a_code_in_the_largest_ticket(clerk: web.Client) {
 }
 
 fn main() {
-  if listens(launch("cy:clerk-0123456789abcdef")) { panic("one token was given both roles") }
-
-  url = settings.url("URL") else panic("URL isn't set")
-  clerk = web.Client { site: web.site(url), auth: web.bearer_from_secret(copy clerk_token, url) }
-  cobbler = web.Client {
-    site: web.site(url),
-    auth: web.bearer_from_secret(copy cobbler_token, url),
+  if listens(launch(cobblers: "cy:ann-0123456789abcdef")) {
+    panic("one token was given both roles")
   }
 
+  (clerk, cobbler) = (signed_in("ann"), signed_in("cy"))
   var server = start()
 
-  slip = clerk.post_json<Slip>("/tickets", json.encode(largest_drop_off()))
-  do_every_job(cobbler, slip.id)
+  slip = open(largest_drop_off())
+  slip.do_every_job(100, place: "ready")
 
   var code = copy slip.claim_code
   for _ in 0..100 {
@@ -182,10 +127,12 @@ fn main() {
   }
 
   take_back_every_mark(cobbler, slip.id)
-  do_every_job(cobbler, slip.id)
+  slip.do_every_job(100, place: "ready")
 
   bills = tasks.map_index(32, _ => pick_up(clerk, code)).filter_map(bill => bill)
-  if bills != [Bill { total: 100_000_000 }] { panic("the code worked {bills.size} times") }
+  if bills != [Bill { ticket: slip.id, total: 100_000_000 }] {
+    panic("the code worked {bills.size} times")
+  }
 
   returned = return_the_most_changed_ticket(clerk, cobbler)
 
@@ -196,14 +143,12 @@ fn main() {
   entry_count = clerk.get_json<Record>("/tickets/{returned}").changes.size
   if entry_count != 300 { panic("the record has {entry_count} entries") }
 
-  for _ in 0..200 {
-    _ = clerk.post_json<Slip>("/tickets", json.encode(largest_drop_off()))
-  }
+  for _ in 0..200 { _ = open(largest_drop_off()) }
 
   if count_tickets(clerk) != 202 { panic("the list has lost or repeated a ticket") }
 
   search_a_crowd(clerk)
   hide_a_code_in_the_largest_ticket(clerk)
 
-  if exec.stop(server, :term, 10s) is not :exited(0) { panic("the server didn't stop cleanly") }
+  stop_cleanly(server)
 }
