@@ -2,7 +2,8 @@
 import tasks
 import server/scenarios
 import ./shop {
-  boots, clerk, cobbler, drop_off, enter_code, open, quote, refusal, signed_in, with_shop,
+  boots, clerk, cobbler, drop_off, enter_code, give_back, open, quote, refusal, signed_in,
+  with_shop,
 }
 
 with scenarios
@@ -189,16 +190,20 @@ test "an added repair or an approved extra can go to 0 and back, and other extra
   })
 }
 
-test "a ticket takes 100 corrections, and other changes don't count" {
+test "a ticket takes 100 corrections, and that limit neither counts nor stops other changes" {
   with_shop(() => {
     slip = open(boots())
     _ = slip.add_repair("left", "4")
     for round in 0..100 { expect slip.correct(1, "{24 - round % 2}").status() == 200 }
 
-    expect slip.correct(1, "23.00").int_at("changes.size") == 101
+    unchanged = slip.correct(1, "23.00")
+    expect unchanged.status() == 200 and unchanged.int_at("changes.size") == 101
     for number in 1..=2 {
       expect refusal(slip.correct(number, "22")) == "409 too_many_corrections"
     }
+
+    expect slip.drop(2).status() == 200 and give_back(clerk(), slip.code).status() == 200
+    expect slip.changes().size == 103
   })
 }
 
@@ -217,5 +222,14 @@ test "when two clerks correct one price at the same moment, the record has both 
         == [repriced("bo", 2, "60.00", "40.00"), repriced("ann", 2, "40.00", "50.00")]
       expect slip.total() == "74.50"
     }
+  })
+}
+
+test "only counter staff add a repair, drop one or correct a price" {
+  with_shop(() => {
+    slip = open(boots())
+    expect cobbler().post("{slip.path()}/repairs", quote("left", "new lace", "3")).status() == 403
+    expect cobbler().post("{slip.path()}/jobs/2/drop", `{"reason":"too dear"}`).status() == 403
+    expect slip.correct(1, "20", by: "cy").status() == 403
   })
 }

@@ -2,8 +2,8 @@
 import tasks
 import server/scenarios { Reply, checkpoint, count_writes_containing, kill, start }
 import ./shop {
-  Slip, brogues, clerk, cobbler, drop_off, enter_code, expect_no_trace, open, quote, refusal,
-  with_shop,
+  Slip, boots, brogues, clerk, cobbler, drop_off, enter_code, expect_no_trace, give_back, open,
+  quote, refusal, with_shop,
 }
 
 with scenarios
@@ -133,6 +133,35 @@ test "a drop's reason can't hold a working code, even when the drop would change
     expect refusal(slip.drop(2, slip.code)) == "400 code_in_text"
     expect slip.drop(2).status() == 200
     expect refusal(slip.drop(2, slip.code)) == "400 code_in_text"
+  })
+}
+
+test "no reason or added repair holds a working code, even the one that's being entered" {
+  with_shop(() => {
+    since = checkpoint()
+    (slip, other) = (open(boots()), open(boots()))
+    listed = clerk().get("/tickets").body
+    text = "slip {slip.code}"
+    for reply in [
+      slip.drop(2, text),
+      slip.correct(1, "20.00", text),
+      slip.add_repair("left", "3", text),
+      give_back(clerk(), slip.code, text),
+      give_back(clerk(), other.code, text),
+    ] {
+      expect refusal(reply) == "400 code_in_text"
+    }
+
+    expect clerk().get("/tickets").body == listed
+    expect_no_trace(since, slip.code)
+
+    // Other refusals come first.
+    other.work_on(["bench"])
+    expect refusal(give_back(clerk(), other.code, text)) == "409 not_on_shelf"
+    expect refusal(give_back(clerk(), "0000-0000-0000", text)) == "404 unknown_code"
+
+    expect give_back(clerk(), slip.code).status() == 200
+    expect clerk().post("/tickets", boots().replace("brown brogues", slip.code)).status() == 201
   })
 }
 

@@ -1,3 +1,4 @@
+// Opening a ticket.
 import server/scenarios { anonymous, checkpoint, count_writes_containing, power_loss, start }
 import ./shop {
   brogues, clerk, cobbler, drop_off, enter_code, quote, refusal, signed_in, with_key, with_shop,

@@ -1,3 +1,4 @@
+// Proposing extras, and recording the customer's answers.
 import tasks
 import server/scenarios
 import ./shop { brogues, clerk, cobbler, drop_off, open, quote, refusal, signed_in, with_shop }

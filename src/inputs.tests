@@ -65,6 +65,39 @@ test "every route that writes refuses a body that it doesn't take, and changes n
   })
 }
 
+test "a job isn't marked done by a request that names one shoe, or says that it isn't done" {
+  with_shop(() => {
+    slip = open(boots())
+    slip.work_on(["bench"])
+    for body in [`{"shoes": "left"}`, `{"done": false}`] {
+      expect refusal(cobbler().post("{slip.path()}/jobs/1/done", body)) == "400 unknown_name"
+    }
+
+    expect cobbler().post("{slip.path()}/jobs/1/done", "nonsense").status() == 400
+    expect clerk().post("{slip.path()}/jobs/1/done", `{"shoes": "left"}`).status() == 403
+    expect clerk().get(slip.path()).json_at("jobs.0.done") == "false"
+
+    expect cobbler().post("{slip.path()}/jobs/1/done", `{}`).json_at("jobs.0.done") == "true"
+    expect slip.try_step("jobs/2/done").json_at("jobs.1.done") == "true"
+  })
+}
+
+test "each of a cobbler's steps refuses a body that names one shoe, and works without it" {
+  with_shop(() => {
+    slip = open(boots())
+    marks = ["jobs/1/done", "jobs/1/undone", "jobs/1/done", "jobs/2/done"]
+    for step in ["bench", "shelf", "bench"][..] + marks[..] + ["ready"] {
+      path = "{slip.path()}/{step}"
+      before = clerk().get(slip.path()).body
+      expect refusal(cobbler().post(path, `{"shoes": "left"}`)) == "400 unknown_name"
+      expect clerk().get(slip.path()).body == before
+      expect cobbler().post(path, "").status() == 200
+    }
+
+    expect enter_code(clerk(), slip.code).json_at("total") == "84.50"
+  })
+}
+
 test "every route but /healthz refuses a query name that it doesn't take, and changes nothing" {
   with_shop(() => {
     for (method, pattern) in served_routes() {

@@ -1,3 +1,4 @@
+// Reading, listing and searching for tickets.
 import json
 import server/scenarios { Reply, anonymous, power_loss, start }
 import ./shop { Slip, brogues, clerk, cobbler, drop_off, open, quote, with_shop }

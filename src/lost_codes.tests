@@ -1,3 +1,4 @@
+// Replacing a lost code.
 import tasks
 import server/scenarios { power_loss, start }
 import ./shop { brogues, clerk, cobbler, enter_code, open, refusal, signed_in, with_shop }

@@ -84,7 +84,7 @@ test "only a cobbler takes back a mark, and a job that has none stays as it is" 
   })
 }
 
-test "a closed ticket refuses it, whether or not the job is done" {
+test "no mark is taken back on a closed ticket, whether or not the job is done" {
   with_shop(() => {
     returned = open(boots())
     returned.work_on(["bench", "jobs/1/done", "shelf"])
@@ -121,7 +121,7 @@ test "ready shoes go back to the shelf, but only if they lose a mark" {
   })
 }
 
-test "when it races a return, the job is billed just if its mark stayed" {
+test "when taking back a mark races a return, the job is billed just if its mark stayed" {
   with_shop(() => {
     slip = open(boots())
     slip.work_on(["bench", "jobs/1/done", "shelf"])
@@ -137,7 +137,7 @@ test "when it races a return, the job is billed just if its mark stayed" {
   })
 }
 
-test "when it races a pickup, the shoes leave with all their marks or they stay" {
+test "when taking back a mark races a pickup, the shoes leave with all their marks or stay" {
   with_shop(() => {
     slip = open(boots())
     slip.repair([1, 2])
@@ -153,7 +153,7 @@ test "when it races a pickup, the shoes leave with all their marks or they stay"
   })
 }
 
-test "when it races a move to ready, the shoes never end up ready" {
+test "when taking back a mark races a move to ready, the shoes never end up ready" {
   with_shop(() => {
     slip = open(boots())
     slip.work_on(["bench", "jobs/1/done", "jobs/2/done"])

@@ -1,3 +1,4 @@
+// Picking up ready shoes.
 import tasks
 import server/scenarios { power_loss, start }
 import ./shop {

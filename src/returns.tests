@@ -1,9 +1,8 @@
 // Giving shoes back unfinished.
 import tasks
-import server/scenarios { checkpoint, power_loss, start }
+import server/scenarios { power_loss, start }
 import ./shop {
-  boots, clerk, cobbler, enter_code, expect_no_trace, give_back, open, refusal, signed_in, with_key,
-  with_shop,
+  boots, clerk, cobbler, enter_code, give_back, open, refusal, signed_in, with_key, with_shop,
 }
 
 with scenarios
@@ -52,6 +51,12 @@ test "ready shoes go by pickup, and can't be returned before or after it" {
   })
 }
 
+test "only counter staff return shoes" {
+  with_shop(() => {
+    expect give_back(cobbler(), open(boots()).code).status() == 403
+  })
+}
+
 test "a return takes the current code once, and closes the ticket as a pickup does" {
   with_shop(() => {
     slip = open(boots())
@@ -71,21 +76,6 @@ test "a return takes the current code once, and closes the ticket as a pickup do
     for (place, count) in [("returned", 1), ("shelf", 0), ("collected", 0)] {
       expect clerk().get("/tickets?place={place}").int_at("tickets.size") == count
     }
-
-    for reply in [
-      slip.propose("left", "4"),
-      slip.add_repair("left", "4"),
-      slip.replace_code(),
-      slip.answer(1, "yes"),
-      slip.drop(1),
-      slip.correct(1, "24.50"),
-    ] {
-      expect refusal(reply) == "409 ticket_closed"
-    }
-
-    for step in ["bench", "shelf", "jobs/1/done", "ready"] {
-      expect slip.try_step(step).status() == 409
-    }
   })
 }
 
@@ -99,7 +89,7 @@ test "a return is stamped in `collected`, as it is in the record" {
   })
 }
 
-test "a returned ticket refuses every step and every change to a job" {
+test "a returned ticket refuses every step and every change" {
   with_shop(() => {
     slip = open(boots())
     expect give_back(signed_in("bo"), slip.code).status() == 200
@@ -108,6 +98,10 @@ test "a returned ticket refuses every step and every change to a job" {
     expect refusal(slip.try_step("bench")) == "409 not_on_shelf"
     for step in ["shelf", "ready", "jobs/1/done"] {
       expect refusal(slip.try_step(step)) == "409 not_on_bench"
+    }
+
+    for reply in [slip.propose("left", "4"), slip.add_repair("left", "4"), slip.replace_code()] {
+      expect refusal(reply) == "409 ticket_closed"
     }
 
     expect refusal(slip.try_step("jobs/3/done")) == "404 no_such_job"
@@ -119,62 +113,6 @@ test "a returned ticket refuses every step and every change to a job" {
     }
 
     expect clerk().get(slip.path()).body == closed
-  })
-}
-
-test "no reason or added repair holds a working code, even the one that's being entered" {
-  with_shop(() => {
-    since = checkpoint()
-    (slip, other) = (open(boots()), open(boots()))
-    listed = clerk().get("/tickets").body
-    text = "slip {slip.code}"
-    for reply in [
-      slip.drop(2, text),
-      slip.correct(1, "20.00", text),
-      slip.add_repair("left", "3", text),
-      give_back(clerk(), slip.code, text),
-      give_back(clerk(), other.code, text),
-    ] {
-      expect refusal(reply) == "400 code_in_text"
-    }
-
-    expect clerk().get("/tickets").body == listed
-    expect_no_trace(since, slip.code)
-
-    // Other refusals come first.
-    other.work_on(["bench"])
-    expect refusal(give_back(clerk(), other.code, text)) == "409 not_on_shelf"
-    expect refusal(give_back(clerk(), "0000-0000-0000", text)) == "404 unknown_code"
-
-    expect give_back(clerk(), slip.code).status() == 200
-    expect clerk().post("/tickets", boots().replace("brown brogues", slip.code)).status() == 201
-  })
-}
-
-test "a ticket that has had its last correction can still have a drop and a return" {
-  with_shop(() => {
-    slip = open(boots())
-    for reply in [
-      cobbler().post("{slip.path()}/repairs", `{"shoes":"left","work":"new lace","price":3}`),
-      cobbler().post("{slip.path()}/jobs/2/drop", `{"reason":"too dear"}`),
-      slip.correct(1, "20", by: "cy"),
-      give_back(cobbler(), slip.code),
-      clerk().post("{slip.path()}/shelf", ""),
-    ] {
-      expect reply.status() == 403
-    }
-
-    expect refusal(slip.try_step("shelf")) == "409 not_on_bench"
-    expect slip.drop(2, " ").status() == 400
-
-    for round in 0..100 {
-      expect slip.correct(1, "{24 - round % 2}.00").status() == 200
-    }
-
-    expect slip.correct(1, "23.00").status() == 200
-    expect refusal(slip.correct(1, "22.00")) == "409 too_many_corrections"
-    expect slip.drop(2).status() == 200 and give_back(clerk(), slip.code).status() == 200
-    expect clerk().get(slip.path()).int_at("changes.size") == 102
   })
 }
 

@@ -1,3 +1,4 @@
+// The lists of staff, and their tokens.
 import json
 import shlex
 import server/scenarios { anonymous, start }

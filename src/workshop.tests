@@ -1,5 +1,6 @@
+// Moving shoes, and marking their jobs done.
 import server/scenarios
-import ./shop { boots, brogues, clerk, cobbler, enter_code, open, refusal, with_shop }
+import ./shop { brogues, clerk, cobbler, open, refusal, with_shop }
 
 with scenarios
 
@@ -61,38 +62,5 @@ test "counter staff can't do a cobbler's work" {
     for step in ["bench", "shelf", "jobs/1/done", "ready"] {
       expect clerk().post("{slip.path()}/{step}", "").status() == 403
     }
-  })
-}
-
-test "a job isn't marked done by a request that names one shoe, or says that it isn't done" {
-  with_shop(() => {
-    slip = open(boots())
-    slip.work_on(["bench"])
-    for body in [`{"shoes": "left"}`, `{"done": false}`] {
-      expect refusal(cobbler().post("{slip.path()}/jobs/1/done", body)) == "400 unknown_name"
-    }
-
-    expect cobbler().post("{slip.path()}/jobs/1/done", "nonsense").status() == 400
-    expect clerk().post("{slip.path()}/jobs/1/done", `{"shoes": "left"}`).status() == 403
-    expect clerk().get(slip.path()).json_at("jobs.0.done") == "false"
-
-    expect cobbler().post("{slip.path()}/jobs/1/done", `{}`).json_at("jobs.0.done") == "true"
-    expect slip.try_step("jobs/2/done").json_at("jobs.1.done") == "true"
-  })
-}
-
-test "each of a cobbler's steps is refused for one shoe, and then taken for the pair" {
-  with_shop(() => {
-    slip = open(boots())
-    marks = ["jobs/1/done", "jobs/1/undone", "jobs/1/done", "jobs/2/done"]
-    for step in ["bench", "shelf", "bench"][..] + marks[..] + ["ready"] {
-      path = "{slip.path()}/{step}"
-      before = clerk().get(slip.path()).body
-      expect refusal(cobbler().post(path, `{"shoes": "left"}`)) == "400 unknown_name"
-      expect clerk().get(slip.path()).body == before
-      expect cobbler().post(path, "").status() == 200
-    }
-
-    expect enter_code(clerk(), slip.code).json_at("total") == "84.50"
   })
 }
