@@ -1,9 +1,8 @@
-// Picking up ready shoes.
+// Picking up ready shoes. retries.tests has what happens when a code is entered twice at once.
 import tasks
 import server/scenarios { power_loss, start }
 import ./shop {
-  Slip, brogues, clerk, cobbler, drop_off, enter_code, open, quote, refusal, signed_in, with_key,
-  with_shop,
+  Slip, brogues, clerk, cobbler, drop_off, enter_code, open, quote, refusal, signed_in, with_shop,
 }
 
 with scenarios
@@ -69,18 +68,6 @@ test "a used code stays used after a power cut" {
   })
 }
 
-test "when two clerks enter a code at the same moment, it works for just one" {
-  with_shop(() => {
-    slip = ready_brogues()
-    names = ["ann", "bo"]
-    replies =
-      simulate(only: [], () => tasks.map(names, name => enter_code(signed_in(name), slip.code)))
-    winner = replies.find_where(reply => reply.status() == 200) else panic("neither was served")
-    expect refusal(replies[1 - winner]) == "409 code_used"
-    expect clerk().get(slip.path()).text_at("collected.by") == names[winner]
-  })
-}
-
 test "when a pickup races a late yes, the shoes leave without that charge or they stay" {
   with_shop(() => {
     slip = ready_brogues()
@@ -102,21 +89,6 @@ test "when a pickup races a late yes, the shoes leave without that charge or the
       slip.repair([3])
       expect enter_code(clerk(), slip.code).json_at("total") == "34.50"
     }
-  })
-}
-
-// Each run has a different fault: a crash, a power cut, a full disk, a failed sync or a lost reply.
-test "whatever fails, one clerk gets the bill once both have retried" {
-  with_shop(() => {
-    slip = ready_brogues()
-    clerks = ["ann", "bo"].map(name => with_key("pickup", by: name))
-    firsts = simulate(() => tasks.map(clerks, each_clerk => enter_code(each_clerk, slip.code)))
-
-    retries = tasks.map(clerks, each_clerk => enter_code(each_clerk, slip.code))
-    winner = retries.find_where(reply => reply.status() == 200) else panic("neither was served")
-    expect retries[winner].json_at("total") == "30.50"
-    expect refusal(retries[1 - winner]) == "409 code_used"
-    expect firsts[1 - winner].end is not :status(200)
   })
 }
 

@@ -1,4 +1,5 @@
-// Giving shoes back unfinished.
+// Giving shoes back unfinished. retries.tests has what happens when a code is entered twice at
+// once.
 import tasks
 import server/scenarios { power_loss, start }
 import ./shop {
@@ -116,19 +117,6 @@ test "a returned ticket refuses every step and every change" {
   })
 }
 
-test "when two clerks return the same shoes at the same moment, it works for just one" {
-  with_shop(() => {
-    slip = open(boots())
-    names = ["ann", "bo"]
-    replies =
-      simulate(only: [], () => tasks.map(names, name => give_back(signed_in(name), slip.code)))
-    winner = replies.find_where(reply => reply.status() == 200) else panic("neither was served")
-    expect refusal(replies[1 - winner]) == "409 code_used"
-    expect slip.changes()
-      == [`{"kind":"returned","stamp":"` + names[winner] + `","reason":"moving away"}`]
-  })
-}
-
 test "when a return races a move to the bench, just one of those succeeds" {
   with_shop(() => {
     slip = open(boots())
@@ -166,19 +154,5 @@ test "when a pickup races an added repair and a return, the shoes leave once" {
       expect returned.json_at("total") == "84.50"
       expect refusal(picked_up) is "409 not_ready" | "409 code_used"
     }
-  })
-}
-
-test "whatever fails, one clerk gets a return's bill once both have retried" {
-  with_shop(() => {
-    slip = open(boots())
-    clerks = ["ann", "bo"].map(name => with_key("return", by: name))
-    firsts = simulate(() => tasks.map(clerks, each_clerk => give_back(each_clerk, slip.code)))
-
-    retries = tasks.map(clerks, each_clerk => give_back(each_clerk, slip.code))
-    winner = retries.find_where(reply => reply.status() == 200) else panic("neither was served")
-    expect refusal(retries[1 - winner]) == "409 code_used"
-    expect firsts[1 - winner].end is not :status(200)
-    expect slip.changes().size == 1
   })
 }

@@ -133,6 +133,25 @@ pub fn give_back(client: TestClient, code: Str, reason: Str = "moving away") -> 
   client.post("/returns", json.object().put("code", code).put("reason", reason).finish())
 }
 
+// The two ways to release shoes.
+pub type Way = pickup | giving_back
+
+// Shoes with 84.50 of finished work, which can leave in this way.
+pub fn Way.prepare(self) -> Slip {
+  slip = open(boots())
+  slip.repair([1, 2])
+  if self == :giving_back {
+    // This sends them to the shelf, with some work for the return to call off.
+    expect slip.propose("left", "4").status() == 200 and slip.answer(3, "yes").status() == 200
+  }
+
+  slip
+}
+
+pub fn Way.send(self, client: TestClient, slip: Slip) -> Reply {
+  if self == :pickup { enter_code(client, slip.code) } else { give_back(client, slip.code) }
+}
+
 // The status and the error's code, as in "409 not_ready".
 pub fn refusal(reply: Reply) -> Text { "{reply.status()} {reply.text_at("error")}" }
 
