@@ -112,7 +112,7 @@ One ticket, from drop-off to pickup:
 
 ## How sure it is
 
-**Proved of every change to the store,** whichever route makes it (src/state.stet, and the claims
+**Proved of every change to the store,** whichever route makes it (src/rules.stet, and the claims
 on `Ticket`):
 - Shoes are never ready, collected or returned while an agreed repair or an approved extra isn't
   marked done. They become ready only from the bench, are collected only when ready, and are returned

@@ -5,8 +5,9 @@ import server/store
 import server/verbs { Verbs }
 import ./bill { Bill }
 import ./inputs { NoQuery, check_query_names }
+import ./names { customer_keys }
 import ./replies { TicketReply, bill_reply, ticket_reply }
-import ./state { State, customer_keys, database }
+import ./state { State, database }
 import ./ticket { Place, Ticket, Words }
 
 pub fn add_routes(edit router: http.Router<Text>) {

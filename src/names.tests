@@ -1,7 +1,6 @@
 // How names and searches are split into words.
 import text_search
 import unicode
-import ./state { customer_keys }
 
 fn chars_in(category: Str) -> List<Char> {
   ends = unicode.category_ranges(category) else panic("no such category")

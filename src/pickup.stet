@@ -1,6 +1,7 @@
 // Releasing shoes against a claim code.
 import ./bill { Bill }
 import ./claim_code { ClaimCode }
+import ./code_in_text { has_working_code_in }
 import ./state { State }
 import ./ticket { Refusal, Stamp, Words }
 
@@ -93,7 +94,7 @@ pub fn give_back(edit state: State, code: ClaimCode, reason: Words, stamp: Stamp
     if (old state).tickets.row(id) is some(waiting)
         and waiting.code_hash == code.hash()
         and waiting.place == :shelf {
-      if (old state).has_working_code_in([reason]) {
+      if has_working_code_in(old state, [reason]) {
         fails Refusal.code_in_text
       } else {
         succeeds and result.ticket == id
@@ -106,7 +107,7 @@ pub fn give_back(edit state: State, code: ClaimCode, reason: Words, stamp: Stamp
   ticket.give_back(reason, stamp)
 
   // This comes before the save, so that the code that's being entered still counts.
-  if state.has_working_code_in([reason]) { fail Refusal.code_in_text }
+  if has_working_code_in(state, [reason]) { fail Refusal.code_in_text }
   state.tickets.put(id, ticket)
   Bill.of(id, ticket)
 }

@@ -3,6 +3,7 @@
 import error
 import ./bill { Bill }
 import ./claim_code { ClaimCode, CodeHash, holds_code }
+import ./code_in_text { has_working_code_in }
 import ./pickup
 import ./replies { TicketReply, bill_reply, refused, save_change, save_new, ticket_reply }
 import ./state { State }
@@ -114,7 +115,7 @@ pub fn code_changes_no_reply(
   state.tickets.put(id, twin)
 
   // The texts hold neither code, so they're refused in both runs or in neither.
-  prove state.has_working_code_in(call.texts()) == (old state).has_working_code_in(call.texts())
+  prove has_working_code_in(state, call.texts()) == has_working_code_in(old state, call.texts())
   after = outcome_of(state, asked_id, call)
 
   // There are too many calls for one search, so these take a few at a time.

@@ -5,6 +5,7 @@ import json { Json }
 import server/http { Response }
 import ./bill { Bill }
 import ./claim_code { CodeHash }
+import ./code_in_text { has_working_code_in }
 import ./state { State }
 import ./ticket {
   Change, CodeReplacement, Consent, DropOff, Job, Place, Price, Refusal, Shoes, Stamp, Ticket,
@@ -143,7 +144,7 @@ pub fn accepted_change_is_saved(
   claim succeeds and result
 
   stored = copy state.tickets.get(id) else return true
-  if state.has_working_code_in(new_texts) { return true }
+  if has_working_code_in(state, new_texts) { return true }
 
   _ = save_change(edit state, id, ticket => {
     if ticket != stored { fail Refusal.no_such_job }
@@ -156,7 +157,7 @@ pub fn accepted_change_is_saved(
 // Call this after every other check, whose refusals come first, and before the ticket is saved, so
 // that a code that's being replaced still counts.
 fn refuse_working_codes(state: State, texts: [Text]) {
-  if state.has_working_code_in(texts) { fail refused(:code_in_text) }
+  if has_working_code_in(state, texts) { fail refused(:code_in_text) }
 }
 
 pub fn refused(refusal: Refusal) -> error.Error {

@@ -1,5 +1,6 @@
-// These tests break each rule in `State.rules` on purpose. The routes never do, so nothing else
+// These tests break each rule in `enforce` on purpose. The routes never do, so nothing else
 // would notice if a rule were weakened or removed.
+import ./claim_code { ClaimCode }
 import ./ticket { Answer, CodeReplacement, DropOff, Price, Words, with_changes, with_price }
 
 const stamp = Stamp { by: "ann", at: Moment.epoch() }
