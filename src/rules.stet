@@ -8,86 +8,61 @@ import ./state { State }
 import ./ticket { Change, Consent, Job, Place, Quote, Stamp, Ticket }
 
 pub fn enforce(before: State, after: State, edit tx: Tx) {
-  State { tickets } = after  // A new table won't compile until it's listed here.
-
-  none_is_lost = tickets.all_changes(before.tickets, (_, _, now) => now is not none)
-  kept_none_is_lost = tx.keeps_rule("a ticket is never removed", none_is_lost)
-  proved require kept_none_is_lost
-
-  closed_is_final =
-    tickets.all_old_rows(before.tickets, was => was.place is not :collected | :returned)
-  kept_closed_is_final = tx.keeps_rule("a closed ticket never changes", closed_is_final)
-  proved require kept_closed_is_final
-
-  same_drop_off = all_edits(before, after, (was, now) => {
-    now.customer == was.customer and now.description == was.description and now.opened == was.opened
-  })
-
-  kept_same_drop_off = tx.keeps_rule("what was noted at drop-off never changes", same_drop_off)
-  proved require kept_same_drop_off
-
-  codes_on_record = all_edits(before, after, records_code_change)
-  kept_codes_on_record = tx.keeps_rule("every change of code stays on record", codes_on_record)
-  proved require kept_codes_on_record
-
+  State { tickets: _ } = after  // A new table won't compile until it's listed here.
+  changed = ChangedTickets { before, after }
   stamp = Stamp { by: tx.user_id, at: tx.now }
-  truly_stamped = tickets.all_changes(before.tickets, (_, was, now) => {
-    if now is some(later) { has_true_stamps(was, later, stamp) } else { true }
-  })
 
-  kept_truly_stamped = tx.keeps_rule("a stamp says who made the change, and when", truly_stamped)
-  proved require kept_truly_stamped
+  keep(edit tx, "a ticket is never removed", changed.all((_, now) => now is not none))
+  keep(edit tx, "a closed ticket never changes", changed.all((was, _) => not has_left(was)))
+  keep(edit tx, "what was noted at drop-off never changes", changed.all_edited(keeps_drop_off))
+  keep(edit tx, "every change of code stays on record", changed.all_edited(records_code_change))
+  keep(edit tx, "a stamp says who made the change, and when", changed.all_saved((was, now) => {
+    has_true_stamps(was, now, stamp)
+  }))
 
-  in_order = tickets.all_changes(before.tickets, (_, was, now) => may_move(was?.place, now?.place))
-  kept_in_order = tx.keeps_rule("shoes skip no place", in_order)
-  proved require kept_in_order
+  keep(edit tx, "shoes skip no place", changed.all(may_move))
+  keep(edit tx, "ready shoes go back only for more work", changed.all_edited(goes_back_for_work))
+  keep(edit tx, "the customer's terms don't change", changed.all_edited(keeps_terms))
+  keep(edit tx, "every change to the work stays on record", changed.all_edited(records_work_change))
+  keep(edit tx, "a job is marked done only at the bench", changed.all_saved(may_mark_done))
+  keep(edit tx, "taking back a mark changes nothing else", changed.all_edited(loses_mark_alone))
+  keep(edit tx, "no new text holds a working code", changed.all_saved((was, now) => {
+    not would_store_code(before, was, now)
+  }))
 
-  stays_ready = all_edits(before, after, (was, now) => {
-    not (was.place == :ready and now.place == :shelf) or has_new_work(was, now)
-  })
-
-  kept_stays_ready = tx.keeps_rule("ready shoes go back only for more work", stays_ready)
-  proved require kept_stays_ready
-
-  terms_hold = all_edits(before, after, keeps_terms)
-  kept_terms_hold = tx.keeps_rule("the customer's terms don't change", terms_hold)
-  proved require kept_terms_hold
-
-  work_on_record = all_edits(before, after, records_work_changes)
-  kept_work_on_record = tx.keeps_rule("every change to the work stays on record", work_on_record)
-  proved require kept_work_on_record
-
-  work_in_order = tickets.all_changes(before.tickets, (_, was, now) => {
-    if now is some(later) { may_mark_done(was, later) } else { true }
-  })
-
-  kept_work_in_order = tx.keeps_rule("a job is marked done only at the bench", work_in_order)
-  proved require kept_work_in_order
-
-  one_mark_alone = all_edits(before, after, loses_mark_alone)
-  kept_one_mark_alone = tx.keeps_rule("taking back a mark changes nothing else", one_mark_alone)
-  proved require kept_one_mark_alone
-
-  no_code_in_text = tickets.all_changes(before.tickets, (_, was, now) => {
-    if now is some(later) { not would_store_code(before, was, later) } else { true }
-  })
-
-  kept_no_code_in_text = tx.keeps_rule("no new text holds a working code", no_code_in_text)
-  proved require kept_no_code_in_text
-
-  by_right_role = tickets.all_changes(before.tickets, (_, was, now) => {
-    (tx.role == counter_role or counter_facts(was) == counter_facts(now))
-      and (tx.role == cobbler_role or not is_cobblers_work(was, now))
-  })
-
+  // This one is checked on every write, but isn't proved.
+  by_right_role = changed.all((was, now) => is_work_of(tx.role, was, now))
   tx.guard_rule("each role does only its own work", by_right_role)
 }
 
-// Whether `rule` holds for each ticket that was edited, as opposed to added or removed.
-fn all_edits(before: State, after: State, rule: fn(Ticket, Ticket) -> Bool) -> Bool {
-  after.tickets.all_changes(before.tickets, (_, was, now) => {
-    if was is some(earlier) and now is some(later) { rule(earlier, later) } else { true }
-  })
+// Refuses a change that breaks this rule, and has the prover show that no route makes one.
+inline fn keep(edit tx: Tx, rule: Literal, holds: Bool) {
+  kept = tx.keeps_rule(rule, holds)
+  proved require kept
+}
+
+// The tickets that one change adds, edits or removes. A rule is given each as it was and as it now
+// is, with none for a ticket that didn't exist, or no longer does.
+type ChangedTickets { before: read State, after: read State }
+
+fn ChangedTickets.all(self, rule: fn(Ticket?, Ticket?) -> Bool) -> Bool {
+  @after.tickets.all_changes(@before.tickets, (_, was, now) => rule(was, now))
+}
+
+// Leaves out those that were removed.
+fn ChangedTickets.all_saved(self, rule: fn(Ticket?, Ticket) -> Bool) -> Bool {
+  @all((was, now) => if now is some(saved) { rule(was, saved) } else { true })
+}
+
+// Leaves out those that were added or removed.
+fn ChangedTickets.all_edited(self, rule: fn(Ticket, Ticket) -> Bool) -> Bool {
+  @all_saved((was, now) => if was is some(earlier) { rule(earlier, now) } else { true })
+}
+
+fn has_left(ticket: Ticket?) -> Bool { ticket?.place is some(:collected | :returned) }
+
+fn keeps_drop_off(was: Ticket, now: Ticket) -> Bool {
+  now.customer == was.customer and now.description == was.description and now.opened == was.opened
 }
 
 // No entry is dropped or edited, and the code doesn't change without a new one.
@@ -99,7 +74,7 @@ fn records_code_change(was: Ticket, now: Ticket) -> Bool {
 
 // No entry is removed or edited, and a new one comes with each added or dropped repair, each
 // corrected price and a return.
-fn records_work_changes(was: Ticket, now: Ticket) -> Bool {
+fn records_work_change(was: Ticket, now: Ticket) -> Bool {
   now.changes.first_items(was.changes.size) == was.changes
     and (now.place != :returned or adds_entry(was, now, entry => entry.kind == :returned))
     and every index in 0..now.jobs.size { records_job(was, now, index) }
@@ -141,7 +116,8 @@ fn has_true_stamps(was: Ticket?, now: Ticket, stamp: Stamp) -> Bool {
     and every index in first_new_change..now.changes.size { now.changes[index].stamp == stamp }
 }
 
-fn may_move(from: Place?, to: Place?) -> Bool {
+fn may_move(was: Ticket?, now: Ticket?) -> Bool {
+  (from, to) = (was?.place, now?.place)
   match (from, to) {
     (none, some(:shelf))
       | (some(:shelf), some(:bench))
@@ -152,6 +128,10 @@ fn may_move(from: Place?, to: Place?) -> Bool {
       | (some(:ready), some(:shelf)) => true  // That last one is for more work.
     else => from == to
   }
+}
+
+fn goes_back_for_work(was: Ticket, now: Ticket) -> Bool {
+  not (was.place == :ready and now.place == :shelf) or has_new_work(was, now)
 }
 
 // Whether there's a first yes to an extra, a mark that's taken back, or an added repair.
@@ -255,6 +235,11 @@ fn is_new_with_code(before: State, stored: Str?, text: Str) -> Bool {
   stored != text and has_working_code_in(before, [text])
 }
 
+fn is_work_of(role: Int, was: Ticket?, now: Ticket?) -> Bool {
+  (role == counter_role or counter_facts(was) == counter_facts(now))
+    and (role == cobbler_role or not is_cobblers_work(was, now))
+}
+
 // What only counter staff may change: the bill, the customer's answers, the code, the records,
 // and whether the shoes have left.
 data CounterFacts {
@@ -276,7 +261,7 @@ fn counter_facts(stored: Ticket?) -> CounterFacts? {
     code_hash: ticket.code_hash,
     replacement_count: ticket.code_replacements.size,
     change_count: ticket.changes.size,
-    has_left: ticket.place is :collected | :returned,
+    has_left: has_left(stored),
   }
 }
 
