@@ -136,7 +136,7 @@ on `Ticket`):
 - A ticket gets no new text in which a working code is found. Finding the codes in a text is only
   tested.
 
-**Proved of each action** (src/ticket.stet, src/pickup.stet, src/bill.stet and src/replies.stet):
+**Proved of each action** (src/ticket.stet, src/release.stet, src/bill.stet and src/replies.stet):
 - Each of these is accepted exactly when NOTES.md's rules allow it, and changes just what was asked
   for: opening a ticket, moving shoes, marking a job done or taking that back, proposing or answering
   an extra, adding or dropping a repair, correcting a price, and replacing a code.

@@ -9,6 +9,6 @@ limits src/main.stet
   // No route opts out of the proofs of the store's rules.
   nobody may use saved_state.Tx.skip_proof
   // Shoes are released only by the functions that look up their claim code.
-  only src/pickup may use src/ticket.Ticket.collect, src/ticket.Ticket.give_back
+  only src/release may use src/ticket.Ticket.pick_up, src/ticket.Ticket.give_back
   // A done mark is taken back only by a cobbler's route, which the secrecy proof copies.
   only src/workshop, src/privacy may use src/ticket.Ticket.take_back_mark

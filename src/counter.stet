@@ -7,11 +7,11 @@ import server/saved_state { Tx }
 import server/verbs { Verbs }
 import ./bill { Bill }
 import ./claim_code { ClaimCode }
-import ./pickup
+import ./release
 import ./replies { TicketReply, change_ticket, refused, save_change, save_new }
 import ./staff { Clerk }
-import ./state { database }
-import ./ticket { Answer, CodeReplacement, DropOff, Price, Quote, Stamp, Words }
+import ./state { State, database }
+import ./ticket { Answer, CodeReplacement, DropOff, Price, Quote, Refusal, Stamp, Words }
 
 pub fn add_routes(edit router: http.Router<Text>) {
   router.write("POST /tickets", open_ticket)
@@ -93,53 +93,47 @@ fn correct_price(
   })
 }
 
-fn read_code(typed: Str) -> ClaimCode {
-  error.check_field("code", ClaimCode.read(typed), "must be 12 letters and digits")
+data Pickup is Json { code: Text }
+
+fn pick_up(clerk: Clerk, request: Request, body: Pickup) -> Response {
+  release_shoes(clerk, request, body.code, release.pick_up)
 }
 
-// The store wouldn't keep a long reply when memory is short. So it's told to keep no bill, and
-// every retry is answered in the same way, by `bill_for_retry`.
-fn hand_over_bill(edit tx: Tx, bill: Bill) -> Response {
-  tx.mark_response_secret()
-  http.json_of(200, bill)
+data Return is Json { code: Text, reason: Words }
+
+fn give_back(clerk: Clerk, request: Request, body: Return) -> Response {
+  release_shoes(clerk, request, body.code, (state, code, by) => {
+    release.give_back(edit state, code, body.reason, by)
+  })
+}
+
+// The code is looked up and used in one change, and changes run one at a time. So of two clerks who
+// enter it at the same moment, the second finds it used.
+fn release_shoes(
+  clerk: Clerk,
+  request: Request,
+  typed_code: Str,
+  close_ticket: fn(edit State, ClaimCode, Stamp) -> Bill fails Refusal,
+) -> Response {
+  code = error.check_field("code", ClaimCode.read(typed_code), "must be 12 letters and digits")
+  database.write(request, clerk.caller, (state, tx) => {
+    bill = close_ticket(edit state, code, stamp(tx)) catch refusal { fail refused(refusal) }
+
+    // The store wouldn't keep a long reply when memory is short. So it's told to keep no bill, and
+    // every retry is answered in the same way, by `bill_for_retry`.
+    tx.mark_response_secret()
+    http.json_of(200, bill)
+  }) catch failure {
+    bill_for_retry(code, failure)
+  }
 }
 
 // A write fails with `already_done` only if this clerk's same request has succeeded under this key.
 // That closed the ticket, so its bill can't have changed. Any other failure is passed on.
 fn bill_for_retry(code: ClaimCode, failure: error.Error) -> Response {
   if failure.code != "already_done" { fail failure }
-  bill = pickup.final_bill(database.state(), code) else panic("the first try closed the ticket")
+  bill = release.final_bill(database.state(), code) else panic("the first try closed the ticket")
   http.json_of(200, bill).as_repeat()
-}
-
-data Pickup is Json { code: Text }
-
-// The code is looked up and used in one change, and changes run one at a time. So of two clerks who
-// enter it at the same moment, the second finds it used.
-fn pick_up(clerk: Clerk, request: Request, body: Pickup) -> Response {
-  code = read_code(body.code)
-  database.write(request, clerk.caller, (state, tx) => {
-    bill = pickup.release(edit state, code, stamp(tx)) catch refusal { fail refused(refusal) }
-
-    hand_over_bill(edit tx, bill)
-  }) catch failure {
-    bill_for_retry(code, failure)
-  }
-}
-
-data Return is Json { code: Text, reason: Words }
-
-fn give_back(clerk: Clerk, request: Request, body: Return) -> Response {
-  code = read_code(body.code)
-  database.write(request, clerk.caller, (state, tx) => {
-    bill = pickup.give_back(edit state, code, body.reason, stamp(tx)) catch refusal {
-      fail refused(refusal)
-    }
-
-    hand_over_bill(edit tx, bill)
-  }) catch failure {
-    bill_for_retry(code, failure)
-  }
 }
 
 data LostCode is Json { identity_check: Words }

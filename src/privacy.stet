@@ -4,7 +4,7 @@ import error
 import ./bill { Bill }
 import ./claim_code { ClaimCode, CodeHash, holds_code }
 import ./code_in_text { has_working_code_in }
-import ./pickup
+import ./release
 import ./replies { TicketReply, bill_reply, refused, save_change, save_new, ticket_reply }
 import ./state { State }
 import ./ticket { Answer, CodeReplacement, DropOff, Price, Quote, Stamp, Ticket, Words }
@@ -82,11 +82,11 @@ fn reply_to(edit state: State, id: Str, call: Call) -> Outcome {
     :replace_code(hash, replacement) =>
       :ticket(save_change(edit state, id, it => it.replace_code(hash, replacement), call.texts()))
     :pick_up(code, stamp) =>
-      :bill(pickup.release(edit state, code, stamp) catch refusal { fail refused(refusal) })
+      :bill(release.pick_up(edit state, code, stamp) catch refusal { fail refused(refusal) })
     :give_back(code, reason, stamp) => :bill(
-      pickup.give_back(edit state, code, reason, stamp) catch refusal { fail refused(refusal) }
+      release.give_back(edit state, code, reason, stamp) catch refusal { fail refused(refusal) }
     )
-    :retry_release(code) => :bill(error.found(pickup.final_bill(state, code)))
+    :retry_release(code) => :bill(error.found(release.final_bill(state, code)))
   }
 }
 

@@ -29,7 +29,7 @@ fn at(stage: Stage) -> Ticket {
       :declined => ticket.record_answer(2, :no)
       :done => ticket.finish_job(1)
       :ready => ticket.move_to_ready()
-      :collected => ticket.collect(stamp)
+      :collected => ticket.pick_up(stamp)
     }
   }
 
@@ -117,7 +117,7 @@ fn Ticket.repriced(self, number: Int, price: Price) -> Ticket {
 test "nothing is stamped with another's name or another time" {
   forged = false_stamp()
   var collected = at(:ready)
-  collected.collect(forged)
+  collected.pick_up(forged)
   (was, now) = each<(Ticket?, Ticket)>(
     (none, Ticket.open(drop_off_with([heel()]), [0; 32], forged)),
     (opened(), recoded([(1, "passport")], by: forged)),

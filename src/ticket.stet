@@ -97,6 +97,7 @@ pub type Ticket {
   pub readonly code_hash: CodeHash,
   pub readonly jobs: List<Job>,
   pub readonly place: Place = :shelf,
+  // Who released the shoes, by a pickup or a return. Replies and saved tickets both use this name.
   pub readonly collected: Stamp? = none,
   pub readonly code_replacements: List<CodeReplacement> = [],
   pub readonly changes: List<Change> = [],
@@ -421,13 +422,13 @@ spec fn takes_price(job: Job, price: Price, changes: [Change]) -> Bool {
 }
 
 // Whether this is `before` once it has been collected, with nothing else changed.
-pub spec fn Ticket.is_closed_from(self, before: Ticket, stamp: Stamp) -> Bool {
+pub spec fn Ticket.is_collected_from(self, before: Ticket, stamp: Stamp) -> Bool {
   before.place == :ready and self == Ticket { ..before, place: :collected, collected: stamp }
 }
 
-pub fn Ticket.collect(edit self, stamp: Stamp) {
+pub fn Ticket.pick_up(edit self, stamp: Stamp) {
   claim succeeds == (old @place == :ready)
-  claim if succeeds { @is_closed_from(old self, stamp) }
+  claim if succeeds { @is_collected_from(old self, stamp) }
 
   if @place.is_closed() { fail Refusal.code_used }
   if @place != :ready { fail Refusal.not_ready }

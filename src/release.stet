@@ -1,4 +1,4 @@
-// Releasing shoes against a claim code.
+// Releasing shoes against a claim code, by a pickup or a return. Either closes their ticket.
 import ./bill { Bill }
 import ./claim_code { ClaimCode }
 import ./code_in_text { has_working_code_in }
@@ -7,7 +7,7 @@ import ./ticket { Refusal, Stamp, Words }
 
 // Closes the ticket that has this code, and returns its bill. It takes the code and not its hash,
 // since any route could read a hash from the store, and release shoes with no code at all.
-pub fn release(edit state: State, code: ClaimCode, stamp: Stamp) -> Bill {
+pub fn pick_up(edit state: State, code: ClaimCode, stamp: Stamp) -> Bill {
   // The shoes were ready, and this was their code. Their ticket is closed, and no other changes.
   claim if succeeds {
     (old state).tickets.row(result.ticket) is some(before)
@@ -15,7 +15,7 @@ pub fn release(edit state: State, code: ClaimCode, stamp: Stamp) -> Bill {
       and before.code_hash == code.hash()
       and result == Bill.of(result.ticket, before)
       and state.tickets.row(result.ticket) is some(after)
-      and after.is_closed_from(before, stamp)
+      and after.is_collected_from(before, stamp)
   }
 
   claim if succeeds {
@@ -30,7 +30,7 @@ pub fn release(edit state: State, code: ClaimCode, stamp: Stamp) -> Bill {
     if (old state).tickets.row(id) is some(used)
         and used.code_hash == code.hash()
         and used.place is :collected | :returned {
-      fails
+      fails Refusal.code_used
     }
   }
 
@@ -50,12 +50,12 @@ pub fn release(edit state: State, code: ClaimCode, stamp: Stamp) -> Bill {
 
   (id, found) = state.tickets.find(it => it.code, code.hash()) else fail Refusal.unknown_code
   var ticket = copy found
-  ticket.collect(stamp)
+  ticket.pick_up(stamp)
   state.tickets.put(id, ticket)
   Bill.of(id, ticket)
 }
 
-// Like `release`, but for shoes on the shelf, whose unfinished work is called off.
+// Like `pick_up`, but for shoes on the shelf, whose unfinished work is called off.
 pub fn give_back(edit state: State, code: ClaimCode, reason: Words, stamp: Stamp) -> Bill {
   // The shoes were on the shelf, and this was their code. Their ticket is closed, and no other
   // changes.
