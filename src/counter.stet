@@ -8,7 +8,7 @@ import server/verbs { Verbs }
 import ./bill { Bill }
 import ./claim_code { ClaimCode }
 import ./release
-import ./replies { TicketReply, change_ticket, refused, save_change, save_new }
+import ./replies { TicketReply, refused, save_change, save_new }
 import ./staff { Clerk }
 import ./state { State, database }
 import ./ticket { Answer, CodeReplacement, DropOff, Price, Quote, Refusal, Stamp, Words }
@@ -49,15 +49,20 @@ data Answered is Json { answer: Answer }
 
 fn record_answer(clerk: Clerk, request: Request, id: Str, number: Int, body: Answered) -> Response {
   database.write(request, clerk.caller, (state, _) => {
-    change_ticket(edit state, id, ticket => ticket.record_answer(number, body.answer))
+    changed = save_change(edit state, id, ticket => ticket.record_answer(number, body.answer))
+    http.json_of(200, changed)
   })
 }
 
 fn add_repair(clerk: Clerk, request: Request, id: Str, quote: Quote) -> Response {
   database.write(request, clerk.caller, (state, tx) => {
-    change_ticket(edit state, id, ticket => ticket.add_repair(quote, stamp(tx)), new_texts: [
-      quote.work,
-    ])
+    changed = save_change(
+      edit state,
+      id,
+      ticket => ticket.add_repair(quote, stamp(tx)),
+      typed_texts: [quote.work],
+    )
+    http.json_of(200, changed)
   })
 }
 
@@ -65,12 +70,13 @@ data Dropped is Json { reason: Words }
 
 fn drop_repair(clerk: Clerk, request: Request, id: Str, number: Int, body: Dropped) -> Response {
   database.write(request, clerk.caller, (state, tx) => {
-    change_ticket(
+    changed = save_change(
       edit state,
       id,
       ticket => ticket.drop_repair(number, body.reason, stamp(tx)),
-      new_texts: [body.reason],
+      typed_texts: [body.reason],
     )
+    http.json_of(200, changed)
   })
 }
 
@@ -84,12 +90,13 @@ fn correct_price(
   body: Corrected,
 ) -> Response {
   database.write(request, clerk.caller, (state, tx) => {
-    change_ticket(
+    changed = save_change(
       edit state,
       id,
       ticket => ticket.correct_price(number, body.price, body.reason, stamp(tx)),
-      new_texts: [body.reason],
+      typed_texts: [body.reason],
     )
+    http.json_of(200, changed)
   })
 }
 
@@ -146,7 +153,7 @@ fn replace_code(clerk: Clerk, request: Request, id: Str, body: LostCode) -> Resp
       edit state,
       id,
       ticket => ticket.replace_code(code.hash(), replacement),
-      new_texts: [body.identity_check],
+      typed_texts: [body.identity_check],
     )
     hand_over_slip(edit tx, code, changed)
   })

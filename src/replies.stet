@@ -1,8 +1,7 @@
-// What callers are sent. Replies have types of their own, so that a field that's added to a stored
-// ticket isn't sent by accident.
+// Reads or saves a ticket for a route, and makes the reply or the refusal. Replies have types of
+// their own, so that a field that's added to a stored ticket isn't sent by accident.
 import error
 import json { Json }
-import server/http { Response }
 import ./bill { Bill }
 import ./claim_code { CodeHash }
 import ./code_in_text { has_working_code_in }
@@ -104,21 +103,14 @@ pub fn save_new(
   TicketReply.of(id, ticket)
 }
 
-pub fn change_ticket(
-  edit state: State,
-  id: Str,
-  change: fn(edit Ticket) fails Refusal,
-  new_texts: [Text] = [],
-) -> Response {
-  http.json_of(200, save_change(edit state, id, change, new_texts))
-}
-
-// Changes one ticket, and returns it as it then is. `new_texts` are those that the change stores.
+// Changes one ticket, and returns it as it then is. `typed_texts` are all the texts that came with
+// the change. A working code is refused even in one that isn't kept, such as the reason for
+// a repeated drop.
 pub fn save_change(
   edit state: State,
   id: Str,
   change: fn(edit Ticket) fails Refusal,
-  new_texts: [Text] = [],
+  typed_texts: [Text] = [],
 ) -> TicketReply {
   claim if succeeds { state.tickets.differs_only_at((old state).tickets, id) }
   claim if succeeds {
@@ -127,7 +119,7 @@ pub fn save_change(
 
   var ticket = error.found(state.tickets.get(id))
   change(edit ticket) catch refusal { fail refused(refusal) }
-  refuse_working_codes(state, new_texts)
+  refuse_working_codes(state, typed_texts)
   state.tickets.put(id, ticket)
   TicketReply.of(id, ticket)
 }
@@ -139,17 +131,17 @@ pub fn accepted_change_is_saved(
   edit state: State,
   id: Str,
   changed: Ticket,
-  new_texts: [Text],
+  typed_texts: [Text],
 ) -> Bool {
   claim succeeds and result
 
   stored = copy state.tickets.get(id) else return true
-  if has_working_code_in(state, new_texts) { return true }
+  if has_working_code_in(state, typed_texts) { return true }
 
   _ = save_change(edit state, id, ticket => {
     if ticket != stored { fail Refusal.no_such_job }
     ticket = changed
-  }, new_texts)
+  }, typed_texts)
 
   state.tickets.get(id) == changed
 }

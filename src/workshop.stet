@@ -2,7 +2,7 @@
 import server/http { Request, Response }
 import server/verbs { Verbs }
 import ./inputs { NoBody }
-import ./replies { change_ticket }
+import ./replies { save_change }
 import ./staff { Cobbler }
 import ./state { database }
 import ./ticket { Quote }
@@ -18,36 +18,43 @@ pub fn add_routes(edit router: http.Router<Text>) {
 
 fn move_to_bench(cobbler: Cobbler, request: Request, id: Str, _: NoBody) -> Response {
   database.write(request, cobbler.caller, (state, _) => {
-    change_ticket(edit state, id, ticket => ticket.move_to_bench())
+    changed = save_change(edit state, id, ticket => ticket.move_to_bench())
+    http.json_of(200, changed)
   })
 }
 
 fn move_to_shelf(cobbler: Cobbler, request: Request, id: Str, _: NoBody) -> Response {
   database.write(request, cobbler.caller, (state, _) => {
-    change_ticket(edit state, id, ticket => ticket.move_to_shelf())
+    changed = save_change(edit state, id, ticket => ticket.move_to_shelf())
+    http.json_of(200, changed)
   })
 }
 
 fn finish_job(cobbler: Cobbler, request: Request, id: Str, number: Int, _: NoBody) -> Response {
   database.write(request, cobbler.caller, (state, _) => {
-    change_ticket(edit state, id, ticket => ticket.finish_job(number))
+    changed = save_change(edit state, id, ticket => ticket.finish_job(number))
+    http.json_of(200, changed)
   })
 }
 
 fn take_back_mark(cobbler: Cobbler, request: Request, id: Str, number: Int, _: NoBody) -> Response {
   database.write(request, cobbler.caller, (state, _) => {
-    change_ticket(edit state, id, ticket => ticket.take_back_mark(number))
+    changed = save_change(edit state, id, ticket => ticket.take_back_mark(number))
+    http.json_of(200, changed)
   })
 }
 
 fn move_to_ready(cobbler: Cobbler, request: Request, id: Str, _: NoBody) -> Response {
   database.write(request, cobbler.caller, (state, _) => {
-    change_ticket(edit state, id, ticket => ticket.move_to_ready())
+    changed = save_change(edit state, id, ticket => ticket.move_to_ready())
+    http.json_of(200, changed)
   })
 }
 
 fn propose_extra(cobbler: Cobbler, request: Request, id: Str, quote: Quote) -> Response {
   database.write(request, cobbler.caller, (state, _) => {
-    change_ticket(edit state, id, ticket => ticket.propose_extra(quote), new_texts: [quote.work])
+    changed =
+      save_change(edit state, id, ticket => ticket.propose_extra(quote), typed_texts: [quote.work])
+    http.json_of(200, changed)
   })
 }
