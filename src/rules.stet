@@ -30,6 +30,10 @@ pub fn enforce(before: State, after: State, edit tx: Tx) {
     not would_store_code(before, was, now)
   }))
 
+  // Only a function that has such a line of its own passes on the proofs that `keep` asks for.
+  // Without it, the rules would have to hold of any two states.
+  proved require true
+
   // This one is checked on every write, but isn't proved.
   by_right_role = changed.all((was, now) => is_work_of(tx.role, was, now))
   tx.guard_rule("each role does only its own work", by_right_role)

@@ -42,5 +42,8 @@ pub State is saved_state.Stored {
     })
   }
 
-  fn rules(before: State, after: State, edit tx: Tx) { rules.enforce(before, after, edit tx) }
+  fn rules(before: State, after: State, edit tx: Tx) {
+    rules.enforce(before, after, edit tx)
+    proved require true  // This passes the rules' proofs on to each route that makes a change.
+  }
 }
