@@ -7,6 +7,7 @@ import server/saved_state { Tx }
 import server/verbs { Verbs }
 import ./bill { Bill }
 import ./claim_code { ClaimCode }
+import ./inputs { NoQuery }
 import ./release
 import ./replies { TicketReply, refused, save_change, save_new }
 import ./staff { Clerk }
@@ -36,7 +37,7 @@ fn hand_over_slip(edit tx: Tx, code: ClaimCode, ticket: TicketReply) -> Response
   Created(slip).respond()
 }
 
-fn open_ticket(clerk: Clerk, request: Request, drop_off: DropOff) -> Response {
+fn open_ticket(clerk: Clerk<NoQuery>, request: Request, drop_off: DropOff) -> Response {
   database.write(request, clerk.caller, (state, tx) => {
     id = tx.new_id()
     code = ClaimCode.draw()
@@ -47,14 +48,20 @@ fn open_ticket(clerk: Clerk, request: Request, drop_off: DropOff) -> Response {
 
 data Answered is Json { answer: Answer }
 
-fn record_answer(clerk: Clerk, request: Request, id: Str, number: Int, body: Answered) -> Response {
+fn record_answer(
+  clerk: Clerk<NoQuery>,
+  request: Request,
+  id: Str,
+  number: Int,
+  body: Answered,
+) -> Response {
   database.write(request, clerk.caller, (state, _) => {
     changed = save_change(edit state, id, ticket => ticket.record_answer(number, body.answer))
     http.json_of(200, changed)
   })
 }
 
-fn add_repair(clerk: Clerk, request: Request, id: Str, quote: Quote) -> Response {
+fn add_repair(clerk: Clerk<NoQuery>, request: Request, id: Str, quote: Quote) -> Response {
   database.write(request, clerk.caller, (state, tx) => {
     changed = save_change(
       edit state,
@@ -68,7 +75,13 @@ fn add_repair(clerk: Clerk, request: Request, id: Str, quote: Quote) -> Response
 
 data Dropped is Json { reason: Words }
 
-fn drop_repair(clerk: Clerk, request: Request, id: Str, number: Int, body: Dropped) -> Response {
+fn drop_repair(
+  clerk: Clerk<NoQuery>,
+  request: Request,
+  id: Str,
+  number: Int,
+  body: Dropped,
+) -> Response {
   database.write(request, clerk.caller, (state, tx) => {
     changed = save_change(
       edit state,
@@ -83,7 +96,7 @@ fn drop_repair(clerk: Clerk, request: Request, id: Str, number: Int, body: Dropp
 data Corrected is Json { price: Price, reason: Words }
 
 fn correct_price(
-  clerk: Clerk,
+  clerk: Clerk<NoQuery>,
   request: Request,
   id: Str,
   number: Int,
@@ -102,13 +115,13 @@ fn correct_price(
 
 data Pickup is Json { code: Text }
 
-fn pick_up(clerk: Clerk, request: Request, body: Pickup) -> Response {
+fn pick_up(clerk: Clerk<NoQuery>, request: Request, body: Pickup) -> Response {
   release_shoes(clerk, request, body.code, release.pick_up)
 }
 
 data Return is Json { code: Text, reason: Words }
 
-fn give_back(clerk: Clerk, request: Request, body: Return) -> Response {
+fn give_back(clerk: Clerk<NoQuery>, request: Request, body: Return) -> Response {
   release_shoes(clerk, request, body.code, (state, code, by) => {
     release.give_back(edit state, code, body.reason, by)
   })
@@ -117,7 +130,7 @@ fn give_back(clerk: Clerk, request: Request, body: Return) -> Response {
 // The code is looked up and used in one change, and changes run one at a time. So of two clerks who
 // enter it at the same moment, the second finds it used.
 fn release_shoes(
-  clerk: Clerk,
+  clerk: Clerk<NoQuery>,
   request: Request,
   typed_code: Str,
   close_ticket: fn(edit State, ClaimCode, Stamp) -> Bill fails Refusal,
@@ -145,7 +158,7 @@ fn bill_for_retry(code: ClaimCode, failure: error.Error) -> Response {
 
 data LostCode is Json { identity_check: Words }
 
-fn replace_code(clerk: Clerk, request: Request, id: Str, body: LostCode) -> Response {
+fn replace_code(clerk: Clerk<NoQuery>, request: Request, id: Str, body: LostCode) -> Response {
   database.write(request, clerk.caller, (state, tx) => {
     code = ClaimCode.draw()
     replacement = CodeReplacement { stamp: stamp(tx), identity_check: body.identity_check }

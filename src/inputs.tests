@@ -175,6 +175,15 @@ test "an unknown query name is refused before a bad job or body, but after a sea
   })
 }
 
+test "a read refuses a body that's too large before it looks at its query" {
+  with_shop(() => {
+    ticket = open(boots()).path()
+    for path in ["{ticket}?x=1", "{ticket}/bill?x=1", "/tickets?x=1", "/tickets?limit=0"] {
+      expect clerk().call("GET", path, " ".repeat(600_000)).status() == 413
+    }
+  })
+}
+
 test "a code that's sent as a query's name is refused, and isn't used up, stored or logged" {
   with_shop(() => {
     since = checkpoint()

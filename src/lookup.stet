@@ -1,12 +1,13 @@
 // The routes that find tickets, which all staff may use.
 import json { Json }
-import server/http { Request, SignedIn }
+import server/http { Request }
 import server/store
 import server/verbs { Verbs }
 import ./bill { Bill }
-import ./inputs { NoQuery, check_query_names }
+import ./inputs { NoQuery }
 import ./names { customer_keys }
 import ./replies { TicketReply, bill_reply, ticket_reply }
+import ./staff { AnyStaff }
 import ./state { State, database }
 import ./ticket { Place, Ticket, Words }
 
@@ -16,11 +17,9 @@ pub fn add_routes(edit router: http.Router<Text>) {
   router.read("GET /tickets/:id/bill", show_bill)
 }
 
-fn show(_: SignedIn<Text>, id: Str, _: NoQuery) -> TicketReply {
-  ticket_reply(database.state(), id)
-}
+fn show(_: AnyStaff<NoQuery>, id: Str) -> TicketReply { ticket_reply(database.state(), id) }
 
-fn show_bill(_: SignedIn<Text>, id: Str, _: NoQuery) -> Bill { bill_reply(database.state(), id) }
+fn show_bill(_: AnyStaff<NoQuery>, id: Str) -> Bill { bill_reply(database.state(), id) }
 
 type PageSize = Int where 1 <= it <= 200
 data Search is http.Query { place: Place?, customer: Words?, from: Text = "", limit: PageSize = 50 }
@@ -29,8 +28,8 @@ data TicketPage { tickets: List<TicketReply>, next: Text? }
 TicketPage is Json { writes_null = true }
 
 // Lists the oldest first, which is the order to work in.
-fn list(_: SignedIn<Text>, request: Request, search: Search) -> TicketPage {
-  check_query_names(request, ["place", "customer", "from", "limit"])
+fn list(staff: AnyStaff<Search>, request: Request) -> TicketPage {
+  search = staff.query
   database.read(request, state => {
     page = match (search.customer, search.place) {
       (some(name), _) => search.by_customer(state, name)

@@ -4,9 +4,9 @@ import json
 import settings
 import server/auth
 import server/config
-import server/http { SignedIn }
+import server/http { Input, Query, SignedIn }
 import server/verbs
-import ./inputs { NoQuery }
+import ./inputs { SentQuery }
 
 // These aren't ranks: neither role may do the other's work.
 pub const counter_role = 1
@@ -52,32 +52,48 @@ pub fn Roster.sign_in(self, request: http.SignInRequest) -> auth.SignIn<Text> {
   auth.by_proof(auth.verify_token(request.bearer(), @cobblers), cobbler_role)
 }
 
-// No route for one role takes a query, so admitting its caller refuses any. It's read later than
-// the role, so that a 403 comes first.
-pub data Admission { query: http.Later<NoQuery> }
+// A handler's first parameter is one of these three callers. It says who may call the route, and
+// its Q says which query the route takes, as in `Clerk<NoQuery>`. The query is read here so that
+// its refusal comes after a 403, and before any for a handler's other inputs.
 
-// A handler that takes a Clerk runs only for counter staff.
-pub check Clerk { pub caller: SignedIn<Text> }
+// Anyone who works here.
+pub check AnyStaff<Q> { pub query: Q }
 
-pub Clerk is verbs.Caller<Text> {
-  checks = ["counter"]
+pub AnyStaff<Q: Query + Input + Owned> is verbs.Caller<Text> {
+  checks = []
 
-  fn admit(take by: SignedIn<Text>, given: Admission, edit _tx: verbs.NoDatabase) -> Clerk {
-    if by.role != counter_role { fail error.forbidden("Only counter staff may do that.") }
-    _ = given.query.read()
-    Clerk { caller: by }
+  // It turns nobody away, and fails only for a bad query. So it needn't run ahead of a body, and a
+  // 413 for one that's too large comes first.
+  never_refuses = true
+
+  fn admit(
+    take _by: SignedIn<Text>,
+    sent: SentQuery<Q>,
+    edit _tx: verbs.NoDatabase,
+  ) -> AnyStaff<Q> {
+    AnyStaff { query: sent.read() }
   }
 }
 
-// A handler that takes a Cobbler runs only for cobblers.
-pub check Cobbler { pub caller: SignedIn<Text> }
+// One of the counter staff.
+pub check Clerk<Q> { pub caller: SignedIn<Text>, pub query: Q }
 
-pub Cobbler is verbs.Caller<Text> {
+pub Clerk<Q: Query + Input + Owned> is verbs.Caller<Text> {
+  checks = ["counter"]
+
+  fn admit(take by: SignedIn<Text>, sent: SentQuery<Q>, edit _tx: verbs.NoDatabase) -> Clerk<Q> {
+    if by.role != counter_role { fail error.forbidden("Only counter staff may do that.") }
+    Clerk { caller: by, query: sent.read() }
+  }
+}
+
+pub check Cobbler<Q> { pub caller: SignedIn<Text>, pub query: Q }
+
+pub Cobbler<Q: Query + Input + Owned> is verbs.Caller<Text> {
   checks = ["cobbler"]
 
-  fn admit(take by: SignedIn<Text>, given: Admission, edit _tx: verbs.NoDatabase) -> Cobbler {
+  fn admit(take by: SignedIn<Text>, sent: SentQuery<Q>, edit _tx: verbs.NoDatabase) -> Cobbler<Q> {
     if by.role != cobbler_role { fail error.forbidden("Only cobblers may do that.") }
-    _ = given.query.read()
-    Cobbler { caller: by }
+    Cobbler { caller: by, query: sent.read() }
   }
 }

@@ -1,7 +1,7 @@
 // The routes for cobblers.
 import server/http { Request, Response }
 import server/verbs { Verbs }
-import ./inputs { NoBody }
+import ./inputs { NoBody, NoQuery }
 import ./replies { save_change }
 import ./staff { Cobbler }
 import ./state { database }
@@ -16,42 +16,54 @@ pub fn add_routes(edit router: http.Router<Text>) {
   router.write("POST /tickets/:id/extras", propose_extra)
 }
 
-fn move_to_bench(cobbler: Cobbler, request: Request, id: Str, _: NoBody) -> Response {
+fn move_to_bench(cobbler: Cobbler<NoQuery>, request: Request, id: Str, _: NoBody) -> Response {
   database.write(request, cobbler.caller, (state, _) => {
     changed = save_change(edit state, id, ticket => ticket.move_to_bench())
     http.json_of(200, changed)
   })
 }
 
-fn move_to_shelf(cobbler: Cobbler, request: Request, id: Str, _: NoBody) -> Response {
+fn move_to_shelf(cobbler: Cobbler<NoQuery>, request: Request, id: Str, _: NoBody) -> Response {
   database.write(request, cobbler.caller, (state, _) => {
     changed = save_change(edit state, id, ticket => ticket.move_to_shelf())
     http.json_of(200, changed)
   })
 }
 
-fn finish_job(cobbler: Cobbler, request: Request, id: Str, number: Int, _: NoBody) -> Response {
+fn finish_job(
+  cobbler: Cobbler<NoQuery>,
+  request: Request,
+  id: Str,
+  number: Int,
+  _: NoBody,
+) -> Response {
   database.write(request, cobbler.caller, (state, _) => {
     changed = save_change(edit state, id, ticket => ticket.finish_job(number))
     http.json_of(200, changed)
   })
 }
 
-fn take_back_mark(cobbler: Cobbler, request: Request, id: Str, number: Int, _: NoBody) -> Response {
+fn take_back_mark(
+  cobbler: Cobbler<NoQuery>,
+  request: Request,
+  id: Str,
+  number: Int,
+  _: NoBody,
+) -> Response {
   database.write(request, cobbler.caller, (state, _) => {
     changed = save_change(edit state, id, ticket => ticket.take_back_mark(number))
     http.json_of(200, changed)
   })
 }
 
-fn move_to_ready(cobbler: Cobbler, request: Request, id: Str, _: NoBody) -> Response {
+fn move_to_ready(cobbler: Cobbler<NoQuery>, request: Request, id: Str, _: NoBody) -> Response {
   database.write(request, cobbler.caller, (state, _) => {
     changed = save_change(edit state, id, ticket => ticket.move_to_ready())
     http.json_of(200, changed)
   })
 }
 
-fn propose_extra(cobbler: Cobbler, request: Request, id: Str, quote: Quote) -> Response {
+fn propose_extra(cobbler: Cobbler<NoQuery>, request: Request, id: Str, quote: Quote) -> Response {
   database.write(request, cobbler.caller, (state, _) => {
     changed =
       save_change(edit state, id, ticket => ticket.propose_extra(quote), typed_texts: [quote.work])
